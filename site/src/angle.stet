@@ -13,7 +13,11 @@ pub fn turn(angle: Angle, degrees: Int) -> Angle {
 }
 
 // The vector that points along an angle.
-pub fn unit(angle: Angle) -> Vector { Vector { x: sine(angle), y: -sine(turn(angle, 90)) } }
+pub fn unit(angle: Angle) -> Vector {
+  claim result.x.abs() <= unit_length and result.y.abs() <= unit_length
+
+  Vector { x: sine(angle), y: -sine(turn(angle, 90)) }
+}
 
 // The angle between two directions, from 0 to 180 degrees.
 pub fn between_directions(a: Angle, b: Angle) -> Int { min((a - b).abs(), 360 - (a - b).abs()) }

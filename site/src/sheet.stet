@@ -3,6 +3,7 @@
 // A sheet that slid for ever would bring a seam past every slot. So while the board is down, it
 // slides one short stroke and snaps back. Each patch's stripes are printed at a width that goes
 // into the stroke a whole number of times, which makes the snap invisible.
+import ./arrow { Arrow }
 import ./slot { Shape, Slot }
 import ./vector { Vector }
 
@@ -25,7 +26,7 @@ pub const fastest = 80
 // Places are numbered in reading order.
 pub type Place = Int where 0 <= it < place_count
 
-pub type Motion = Vector where slowest * slowest <= it.dot(it) <= fastest * fastest
+pub type Motion = Arrow where slowest * slowest <= it.dot(it) <= fastest * fastest
 
 pub fn letter(place: Place) -> Str { "ABCDEFGHI"[place..place + 1] }
 
