@@ -1,0 +1,91 @@
+// One window: the slots that have been bought, the player's answer, and what that scores.
+import ./arrow { Arrow }
+import ./puzzle { Puzzle }
+import ./sheet { Place }
+
+pub const best_aim = 10
+
+// The arrow loses a point for each full step of this many millimetres a second that it's out by.
+pub const miss_per_point = 5
+
+pub type Round {
+  pub readonly puzzle: Puzzle,
+  pub readonly bought: List<Place> = [],
+  pub readonly answer: Arrow? = none,
+}
+  // Nobody pays for a slot twice, or for one that was open from the start.
+  claim every later in 0..@bought.size {
+    every earlier in 0..later { @bought[earlier] != @bought[later] }
+  }
+  claim every place in @bought { not @puzzle.opening.has(place) }
+
+pub fn Round.new(take puzzle: Puzzle) -> Round { Round { puzzle } }
+
+// In the order that they were opened.
+pub fn Round.open_places(self) -> List<Place> { @puzzle.opening + @bought }
+
+pub fn Round.is_open(self, place: Place) -> Bool {
+  @puzzle.opening.has(place) or @bought.has(place)
+}
+
+pub fn Round.is_over(self) -> Bool { @answer is not none }
+
+// Opens one more slot, unless it's open already or the answer has been given.
+pub fn Round.buy(edit self, place: Place) {
+  spec is_for_sale = not old @is_over() and not old @is_open(place)
+  claim if is_for_sale { @bought == old @bought + [place] } else { identical(self, old self) }
+  claim identical(@puzzle, old @puzzle) and @answer == old @answer
+
+  if not @is_over() and not @is_open(place) { @bought.push(place) }
+}
+
+// The first answer stands.
+pub fn Round.give_answer(edit self, arrow: Arrow) {
+  claim @answer == (old @answer else arrow)
+  claim identical(@puzzle, old @puzzle) and @bought == old @bought
+
+  if not @is_over() { @answer = arrow }
+}
+
+pub fn Round.miss(self, arrow: Arrow) -> Int { arrow.distance_to(@puzzle.motion) }
+
+pub fn aim_points(miss: Int) -> Int {
+  require miss >= 0
+  claim 0 <= result <= best_aim
+  claim (result == best_aim) == (miss < miss_per_point)
+
+  max(best_aim - miss / miss_per_point, 0)
+}
+
+// This can fall below zero. If it stopped there, some slots would be free.
+pub fn Round.points(self) -> Int {
+  earned = if @answer is some(arrow) { aim_points(@miss(arrow)) } else { 0 }
+  earned - @bought.size
+}
+
+// Opening a slot takes exactly one point, both at once and after any answer. Asking for a slot that
+// doesn't open takes none.
+pub proof fn a_slot_costs_one_point(round: Round, place: Place, arrow: Arrow) {
+  buyer = after_buying(round, place)
+  price = if buyer.is_open(place) and not round.is_open(place) { 1 } else { 0 }
+  claim buyer.points() == round.points() - price
+  claim after_answering(buyer, arrow).points() == after_answering(round, arrow).points() - price
+}
+
+fn after_buying(round: Round, place: Place) -> Round {
+  var after = round
+  after.buy(place)
+  after
+}
+
+fn after_answering(round: Round, arrow: Arrow) -> Round {
+  var after = round
+  after.give_answer(arrow)
+  after
+}
+
+// Whoever comes closer never scores less for it.
+pub proof fn closer_is_never_worse(near: Int, far: Int) {
+  require 0 <= near <= far
+  claim aim_points(near) >= aim_points(far)
+}

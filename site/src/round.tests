@@ -1,0 +1,30 @@
+import ./samples { rightward, sample_puzzle }
+import ./vector { Vector }
+
+test "aim loses a point for each full 5 mm/s, down to none" {
+  expect [0, 4, 5, 9, 10, 49, 50, 180].map(aim_points) == [10, 10, 9, 9, 8, 1, 0, 0]
+}
+
+test "slots are paid for once each, and the opening ones are free" {
+  var round = Round(sample_puzzle())
+  for place in [5, 0, 5, 2] { round.buy(place) }
+  expect round.open_places() == [0, 1, 5, 2]
+  expect round.points() == -2
+  round.give_answer(Vector { x: 48, y: 5 })  // That's 13 mm/s out.
+  expect round.points() == 6
+}
+
+test "a slot still costs a point when the arrow earns none" {
+  var round = Round(sample_puzzle())
+  round.buy(4)
+  round.give_answer(Vector { x: -60 })
+  expect round.points() == -1
+}
+
+test "nothing changes once the answer is given" {
+  var round = Round(sample_puzzle())
+  round.give_answer(Vector { y: 10 })
+  round.give_answer(rightward)
+  round.buy(4)
+  expect round.answer == Vector { y: 10 } and round.bought.is_empty()
+}
