@@ -1,0 +1,37 @@
+.sign, main { max-width: 84rem; margin-inline: auto; padding-inline: clamp(10px, 2.5vw, 32px) }
+main { padding-bottom: 1.5rem; max-width: 680px }
+
+.sign { display: flex; align-items: center; gap: clamp(0.6rem, 1.5vw, 1.1rem); padding-block: 0.9rem 1.1rem }
+
+h1 {
+  flex: 1;
+  margin: 0;
+  color: var(--brass);
+  font-size: clamp(1.05rem, 3.2vw, 2.2rem);
+  font-weight: 700;
+  line-height: 1.1;
+  letter-spacing: 0.01em;
+  text-shadow: 0 2px 0 #0008;
+}
+
+.score { margin: 0; color: #c5cbd8; white-space: nowrap }
+.score strong { color: var(--cloth); font: 700 1.5em var(--font-heading); font-variant-numeric: lining-nums }
+
+/* The pole's stripes really move sideways. */
+.pole {
+  flex: none;
+  width: 18px;
+  height: 50px;
+  border-block: 6px solid var(--brass);
+  border-radius: 7px;
+  background:
+    linear-gradient(90deg, #0005, #fff3 40%, #0006) 0 0 / 100% 100%,
+    repeating-linear-gradient(45deg, var(--red) 0 12.5%, var(--cloth) 0 25%, #2160b8 0 37.5%, var(--cloth) 0 50%) 0 0 / 28px 28px;
+  animation: spin 2.4s linear infinite;
+}
+
+@keyframes spin { to { background-position: 0 0, 28px 0 } }
+
+@media (prefers-reduced-motion: reduce) {
+  .pole { animation: none }
+}

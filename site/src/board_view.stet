@@ -1,0 +1,73 @@
+// The board, with its slots and the shutters behind them.
+import ./point { Point, polar }
+import ./round { Round }
+import ./sheet { Place, board_size, place_count }
+import ./slot { Slot }
+
+const shutter_size = 150
+
+pub view Board(round: Round, is_down: Bool) {
+  live outlines = List.filled_by(place_count, place => outline(round.puzzle.slots[place], place))
+  live face = "M 0 0 H {board_size} V {board_size} H 0 Z {@outlines.join(" ")}"
+
+  <Paints/>
+  for place in 0..place_count {
+    <Shutter place={place} is_open={is_down and round.is_open(place)}/>
+  }
+  <path class="face" fill="url(#paint)" fill-rule="evenodd" d={@face}/>
+  <rect class="pinstripe" x="10" y="10" width={board_size - 20} height={board_size - 20} rx="6"/>
+  for place in 0..place_count {
+    <g class="slot ink-{place}" class.open={round.is_open(place)}>
+      <path class="rim" d={@outlines[place]}/>
+      <Tag place={place}/>
+    </g>
+  }
+}
+
+// A strip with semicircular ends, which lies along the slot's heading.
+fn outline(slot: Slot, place: Place) -> Text {
+  radius = F64(sheet.slot_width(slot.shape())) / 2.0
+  along = polar(F64(slot.heading()), F64(sheet.slot_length(slot.shape())) / 2.0 - radius)
+  aside = polar(F64(slot.heading() + 90), radius)
+  centre = Point.of(sheet.slot_centre(place))
+  (front, back) = (centre + along, centre - along)
+  arc = "A {radius} {radius} 0 0 1"
+  "M {(front - aside).svg()} {arc} {(front + aside).svg()} "
+    + "L {(back + aside).svg()} {arc} {(back - aside).svg()} Z"
+}
+
+view Shutter(place: Place, is_open: Bool) {
+  live centre = sheet.slot_centre(place)
+
+  <rect
+    class="shutter"
+    class.open={is_open}
+    fill="url(#slats)"
+    x={@centre.x - shutter_size / 2}
+    y={@centre.y - shutter_size / 2}
+    width={shutter_size}
+    height={shutter_size}
+  />
+}
+
+view Tag(place: Place) {
+  live corner = sheet.patch_corner(place)
+
+  <g class="tag" transform="translate({@corner.x + 34} {@corner.y + 34})">
+    <circle r="13"/>
+    <text>{sheet.letter(place)}</text>
+  </g>
+}
+
+view Paints() {
+  <defs>
+    <radialGradient id="paint" cx="0.5" cy="0.3" r="0.85">
+      <stop offset="0" stop-color="#1f4a42"/>
+      <stop offset="1" stop-color="#112c29"/>
+    </radialGradient>
+    <pattern id="slats" width="10" height="10" patternUnits="userSpaceOnUse">
+      <rect width="10" height="10" fill="#0f2422"/>
+      <rect width="10" height="1.5" fill="#1a3833"/>
+    </pattern>
+  </defs>
+}

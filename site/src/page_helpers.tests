@@ -1,0 +1,24 @@
+// Ways for page tests to play the game, and to read its drawings back.
+import test_tabs { BrowserTab, css, open_tab }
+import ./point { Point }
+
+// Game 1, at ten frames a second.
+pub fn open_game() -> BrowserTab {
+  tab = open_tab("/?game=1")
+  tab.set_frame_rate(10)
+  tab
+}
+
+pub fn buy(tab: BrowserTab, letter: Str) { tab.click("Open slot {letter} for 1 point") }
+
+// All the numbers in an attribute, such as a path or a transform.
+pub fn numbers_in(tab: BrowserTab, selector: Str, attribute: Str) -> List<F64> {
+  text = tab.attribute(css(selector), attribute) else panic("{selector} has no {attribute}")
+  text.replace("(", " ").replace(")", " ").split(' ').list().filter_map(word => word.to_float())
+}
+
+// How far an element's transform moves it.
+pub fn shift_of(tab: BrowserTab, selector: Str) -> Point {
+  numbers = numbers_in(tab, selector, "transform")
+  Point { x: numbers[0], y: numbers[1] }
+}

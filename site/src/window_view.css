@@ -1,0 +1,35 @@
+.window {
+  padding: clamp(6px, 1.1vw, 14px);
+  border-radius: 10px;
+  background: linear-gradient(160deg, #7a4a2b, #4d2b18 55%, #5d361e);
+  box-shadow: inset 0 0 0 1px #a56f43, 0 18px 40px #0007;
+}
+
+.glass { position: relative; outline: 2px solid #24130a }
+.glass > svg { display: block; width: 100% }
+
+.price {
+  position: absolute;
+  display: grid;
+  place-items: center;
+  width: 20%;
+  height: 20%;
+  translate: -50% -50%;
+  border-radius: 50%;
+  background: none;
+  cursor: pointer;
+}
+
+.price span {
+  padding: 0.05em 0.5em;
+  border: 1px solid #56684d;
+  border-radius: 1em;
+  background: #112c29;
+  color: #c9d3b8;
+  font-size: clamp(0.7rem, 1.2vw, 0.9rem);
+  font-weight: 600;
+  transition: 0.15s;
+}
+
+.price:hover span, .price:focus-visible span { background: var(--brass); color: #1d1608; scale: 1.2 }
+.price:focus-visible { outline: 2px solid var(--brass) }

@@ -1,0 +1,85 @@
+// These tests work from what's drawn, since no claim covers a view.
+import test_tabs { BrowserTab, css, wait }
+import ./dealer
+import ./page_helpers { buy, numbers_in, open_game, shift_of }
+import ./point { Point, polar }
+
+with test_tabs
+
+// A slot's outline is two semicircles, joined by straight lines.
+data Outline { front: Point, back: Point, radius: F64 }
+
+fn read_outline(tab: BrowserTab, place: Place) -> Outline {
+  n = numbers_in(tab, ".slot.ink-{place} .rim", "d")
+  Outline {
+    front: Point { x: n[0] + n[7], y: n[1] + n[8] } / 2.0,
+    back: Point { x: n[9] + n[16], y: n[10] + n[17] } / 2.0,
+    radius: n[2],
+  }
+}
+
+// Seams are 8 wide, and come every 200 from wherever the sheet has slid to.
+fn crosses_a_seam(from: F64, to: F64, radius: F64, shift: F64) -> Bool {
+  first = ((min(from, to) - radius - 4.0 - shift) / 200.0).floor()
+  first != ((max(from, to) + radius + 4.0 - shift) / 200.0).floor()
+}
+
+fn shows_a_seam(outline: Outline, shift: Point) -> Bool {
+  crosses_a_seam(outline.front.x, outline.back.x, outline.radius, shift.x)
+    or crosses_a_seam(outline.front.y, outline.back.y, outline.radius, shift.y)
+}
+
+// How far the sheet is from home, in the copy of the patchwork that's behind the board.
+fn sheet_offset(tab: BrowserTab) -> Point {
+  (shift_of(tab, ".sheet") + 300.0).wrapped(600.0) - 300.0
+}
+
+test "a slot opens for one point" {
+  tab = open_game()
+  expect tab.texts(css(".slot.open")) == ["C", "F", "G"] and tab.count(css(".shutter.open")) == 3
+  expect tab.texts(css(".score")) == ["Score 0"]
+
+  buy(tab, "B")
+  expect tab.texts(css(".slot.open")) == ["B", "C", "F", "G"]
+  expect tab.count(css(".shutter.open")) == 4 and tab.count(css(".price")) == 5
+  expect tab.texts(css(".score")) == ["Score −1"]
+}
+
+test "each slot is cut along the direction that it suggests" {
+  tab = open_game()
+  for place, slot in dealer.deal(1, :trim).slots {
+    outline = read_outline(tab, place)
+    length = if slot.shape() == :round { 0.0 } else { 100.0 }
+    error = outline.front - outline.back - polar(F64(slot.heading()), length)
+    expect error.x.hypot(error.y) < 0.1
+  }
+}
+
+test "no seam is drawn behind a slot" {
+  tab = open_game()
+  tab.set_frame_rate(60)
+  outlines = List.filled_by(9, place => read_outline(tab, place))
+  for _ in 0..150 {
+    wait(17ms)
+    shift = shift_of(tab, ".sheet")
+    expect not outlines.any(outline => shows_a_seam(outline, shift))
+  }
+}
+
+test "the stripes move just as the true motion would move them, even when the sheet snaps back" {
+  tab = open_game()
+  motion = Point.of(dealer.deal(1, :trim).motion)
+  wait(1s)
+  start = sheet_offset(tab)
+  wait(3s)
+  skipped = motion * 3.0 - (sheet_offset(tab) - start)
+  expect skipped.x.hypot(skipped.y) > 100.0
+
+  for place in 0..9 {
+    stripes = ".sheet > :last-child .ink-{place} .stripes"
+    across = polar(numbers_in(tab, stripes, "transform")[2], 1.0)
+    period = 2.0 * numbers_in(tab, stripes, "stroke-dasharray")[0]
+    periods = (skipped.x * across.x + skipped.y * across.y) / period
+    expect periods.is_near(periods.round(), 0.01)
+  }
+}
