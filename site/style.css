@@ -1,4 +1,5 @@
 @import "stet/look";
+@import "./paper.css";
 
 @palette { color: #b3262d; gray: warm }
 
@@ -6,6 +7,7 @@
   --font-heading: "Iowan Old Style", "Palatino Linotype", Palatino, Georgia, "Liberation Serif", serif;
   --night: #151d2b;
   --brass: #dcb565;
+  --lamp: #ffd452;
   --cloth: #fbf3e0;
   --paper: #fbf6ea;
   --rule: #ddd0b5;

@@ -1,5 +1,6 @@
+import ./level { Level }
+import ./round_view { RoundScreen }
 import ./session
-import ./window_view { ShopWindow }
 import ./wording { signed }
 
 view Page() {
@@ -7,7 +8,11 @@ view Page() {
     <Sign/>
     <main>
       if session.game.rounds.get(session.game.current) is some(round) {
-        <ShopWindow round={round} on.buy={session.play(:buy(value))}/>
+        <RoundScreen
+          round={round}
+          level={Level.all[session.game.current]}
+          on.move={session.play(value)}
+        />
       }
     </main>
   </div>

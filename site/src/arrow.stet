@@ -11,3 +11,21 @@ pub fn is_on_dial(tip: Vector) -> Bool {
     and -top_speed <= tip.y <= top_speed
     and tip.dot(tip) <= top_speed * top_speed
 }
+
+// The arrow that ends at a point, or at the rim on the way there.
+pub fn toward(tip: Vector) -> Arrow {
+  claim if is_on_dial(tip) { result == tip }
+
+  if is_on_dial(tip) { return tip }
+  length_rounded_up = (tip.dot(tip) - 1).isqrt() + 1
+  Vector { x: tip.x * top_speed / length_rounded_up, y: tip.y * top_speed / length_rounded_up }
+}
+
+expect toward(Vector { x: 300, y: -400 }) == Vector { x: 60, y: -80 }
+
+test "a point beyond the rim gives an arrow at the rim, in that direction" (x: i16, y: i16) {
+  tip = Vector { x, y }
+  if is_on_dial(tip) { return }
+  expect toward(tip).length() >= 98 and toward(tip).dot(tip) > 0
+  expect toward(tip).cross(tip).abs() <= 2 * tip.length()
+}

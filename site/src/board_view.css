@@ -1,5 +1,7 @@
 .pinstripe { fill: none; stroke: var(--brass); stroke-width: 1.5; opacity: 0.55 }
 
+.glint { fill: var(--lamp); opacity: 0.8 }
+
 .rim { fill: none; stroke: #56684d; stroke-width: 3; transition: stroke 0.4s }
 .open .rim { stroke: var(--brass); stroke-width: 5 }
 

@@ -5,8 +5,10 @@ import ./sheet { Place, board_size, place_count }
 import ./slot { Slot }
 
 const shutter_size = 150
+const light_spacing = 60.0
 
-pub view Board(round: Round, is_down: Bool) {
+// `drift` is how far the player's arrow has carried the lights, if they've drawn one.
+pub view Board(round: Round, is_down: Bool, drift: Point?) {
   live outlines = List.filled_by(place_count, place => outline(round.puzzle.slots[place], place))
   live face = "M 0 0 H {board_size} V {board_size} H 0 Z {@outlines.join(" ")}"
 
@@ -15,6 +17,7 @@ pub view Board(round: Round, is_down: Bool) {
     <Shutter place={place} is_open={is_down and round.is_open(place)}/>
   }
   <path class="face" fill="url(#paint)" fill-rule="evenodd" d={@face}/>
+  if drift is some(moved) { <Lights face={@face} drift={moved}/> }
   <rect class="pinstripe" x="10" y="10" width={board_size - 20} height={board_size - 20} rx="6"/>
   for place in 0..place_count {
     <g class="slot ink-{place}" class.open={round.is_open(place)}>
@@ -34,6 +37,22 @@ fn outline(slot: Slot, place: Place) -> Text {
   arc = "A {radius} {radius} 0 0 1"
   "M {(front - aside).svg()} {arc} {(front + aside).svg()} "
     + "L {(back + aside).svg()} {arc} {(back - aside).svg()} Z"
+}
+
+// The lights show the arrow's speed at the sheet's own scale. They stay off the stripes, since dots
+// there would drag the stripes along with them and spoil the illusion.
+view Lights(face: Str, drift: Point) {
+  <pattern
+    id="lights"
+    width={light_spacing}
+    height={light_spacing}
+    patternUnits="userSpaceOnUse"
+    patternTransform="translate({drift.wrapped(light_spacing).svg()})"
+  >
+    <circle class="glint" cx="12" cy="14" r="2.6"/>
+    <circle class="glint" cx="42" cy="44" r="1.8"/>
+  </pattern>
+  <path class="lights" fill="url(#lights)" fill-rule="evenodd" d={face}/>
 }
 
 view Shutter(place: Place, is_open: Bool) {

@@ -1,6 +1,6 @@
 // Ways for page tests to play the game, and to read its drawings back.
 import test_tabs { BrowserTab, css, open_tab }
-import ./point { Point }
+import ./point { Point, polar }
 
 // Game 1, at ten frames a second.
 pub fn open_game() -> BrowserTab {
@@ -21,4 +21,18 @@ pub fn numbers_in(tab: BrowserTab, selector: Str, attribute: Str) -> List<F64> {
 pub fn shift_of(tab: BrowserTab, selector: Str) -> Point {
   numbers = numbers_in(tab, selector, "transform")
   Point { x: numbers[0], y: numbers[1] }
+}
+
+// Drags the arrow's tip from the middle of the dial to a point.
+pub fn drag_arrow(tab: BrowserTab, x: Int, y: Int) {
+  tab.point_at(css("#dial"), 0.0, 0.0)
+  tab.pointer_down()
+  tab.point_at(css("#dial"), F64(x), F64(y))
+  tab.pointer_up()
+}
+
+// Where a drawn arrow ends, to the nearest millimetre a second.
+pub fn arrow_tip(tab: BrowserTab, selector: Str) -> (F64, F64) {
+  tip = polar(numbers_in(tab, selector, "transform")[0], -numbers_in(tab, selector, "d")[1])
+  (tip.x.round(), tip.y.round())
 }

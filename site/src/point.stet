@@ -17,3 +17,8 @@ pub fn Point.svg(self) -> Text { "{@x.to_fixed(2)} {@y.to_fixed(2)}" }
 pub fn Point.wrapped(self, size: F64) -> Point {
   Point { x: @x.floor_mod(size), y: @y.floor_mod(size) }
 }
+
+// In degrees clockwise from straight up, from 0 to 360.
+pub fn Point.bearing(self) -> F64 { @x.atan2(-@y).to_degrees().floor_mod(360.0) }
+
+pub fn Point.length(self) -> F64 { @x.hypot(@y) }

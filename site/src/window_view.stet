@@ -1,19 +1,29 @@
 // The shop window, where the sheet slides behind the board.
+import ./arrow { Arrow }
 import ./board_view { Board }
+import ./point { Point }
 import ./round { Round }
 import ./sheet { Place, board_size, place_count }
 import ./sheet_view { Sheet }
 import ./stage { FrameMs, Stage }
+import ./vector { Vector }
 
 // A window shows one round, so give it a key that changes with the round.
-pub view ShopWindow(round: Round, on.buy: Place) {
+pub view ShopWindow(round: Round, aim: Arrow, on.buy: Place) {
   var stage = Stage(round.puzzle.motion)
+  var drift = Point {}
+  live lights: Point? = if aim == Vector {} { none } else { @drift }
+
+  fn advance(ms: FrameMs) {
+    @stage.slide(ms)
+    @drift += Point.of(aim) * (F64(ms) / 1000.0)
+  }
 
   task animate {
     var last_frame = await next_frame_ms()
     loop {
       now = await next_frame_ms()
-      @stage.slide(frame_length(last_frame, now))
+      advance(frame_length(last_frame, now))
       last_frame = now
     }
   }
@@ -22,7 +32,7 @@ pub view ShopWindow(round: Round, on.buy: Place) {
     <div class="glass" tabindex="-1">
       <svg viewBox="0 0 {board_size} {board_size}" role="img" aria-label={description(round)}>
         <Sheet puzzle={round.puzzle} offset={@stage.offset()}/>
-        <g class="board"><Board round={round} is_down={@stage.is_board_down()}/></g>
+        <g class="board"><Board round={round} is_down={@stage.is_board_down()} drift={@lights}/></g>
       </svg>
       for place in 0..place_count if not round.is_open(place) {
         <PriceTag place={place} on.click={on.buy(place)}/>

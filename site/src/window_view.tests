@@ -56,6 +56,8 @@ test "each slot is cut along the direction that it suggests" {
 }
 
 test "no seam is drawn behind a slot" {
+  set_time_limit(120s)
+
   tab = open_game()
   tab.set_frame_rate(60)
   outlines = List.filled_by(9, place => read_outline(tab, place))

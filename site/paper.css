@@ -1,0 +1,48 @@
+/* The card beside the window. Both halves of a round lay their parts out on it. */
+.paper {
+  display: grid;
+  grid-template:
+    "header header" auto
+    "figure notes" 1fr
+    "footer footer" auto / minmax(0, 1.6fr) minmax(0, 1fr);
+  gap: 0.6rem 1.1rem;
+  padding: clamp(0.8rem, 1.8vw, 1.5rem);
+  border-radius: 10px;
+  background: var(--paper);
+  color: var(--soot);
+  box-shadow: 0 18px 40px #0007;
+}
+
+.paper :is(h2, h3, p, figure) { margin: 0 }
+.paper :is(h2, h3) { font-family: var(--font-heading); font-weight: 700; letter-spacing: 0 }
+.paper > header { grid-area: header }
+.paper > figure { grid-area: figure; align-self: center }
+.paper > .notes { grid-area: notes; align-self: center; display: grid; gap: 0.7rem }
+.paper h2 { font-size: clamp(1.25rem, 2.3vw, 1.85rem); line-height: 1.2 }
+.paper h3 { font-size: 1.2rem; line-height: 1.2 }
+.paper figcaption { color: var(--soot); font-size: 0.95rem; font-variant-numeric: tabular-nums; text-align: center }
+
+.paper > footer {
+  grid-area: footer;
+  display: flex;
+  align-items: center;
+  justify-content: space-between;
+  gap: 0.6rem;
+  padding-top: 0.8rem;
+  border-top: 1px solid var(--rule);
+}
+
+.eyebrow { color: var(--red); font-size: 0.75rem; font-weight: 700; letter-spacing: 0.12em; text-transform: uppercase }
+.hint { color: var(--pencil); font-size: 0.95rem }
+
+.steps { display: grid; gap: 0.7rem; margin: 0; padding-left: 1.2rem; font-size: 0.92rem; line-height: 1.4 }
+.steps li { margin: 0 }
+.steps li::marker { color: var(--red); font-weight: 700 }
+
+/* Where it's narrow, the button comes straight after the dial, so that both fit under the window. */
+@media (width < 68rem) {
+  .paper { grid-template: "header" "figure" "footer" "notes" 1fr / minmax(0, 1fr) }
+  .paper > figure { justify-self: center; width: min(100%, 21rem) }
+  .paper > footer { padding-top: 0; border: 0 }
+  .paper > .notes { align-self: start; padding-top: 0.6rem }
+}

@@ -1,0 +1,45 @@
+// What the dial and the diagram have in common. Their units are millimetres a second, so a point on
+// either stands for a motion.
+import ./arrow { top_speed }
+import ./point { Point, polar }
+import ./vector { Vector }
+
+pub const dial_size = 240
+pub const view_box = "-120 -120 240 240"
+
+const rim = F64(top_speed)
+
+pub view DialFace() {
+  <g class="dial-face" aria-hidden="true">
+    <circle class="disc" r={top_speed}/>
+    for speed in 25..top_speed by 25 { <circle class="ring" r={speed}/> }
+    <path class="ring" d="M {-top_speed} 0 H {top_speed} M 0 {-top_speed} V {top_speed}"/>
+    for degrees in 0..360 by 10 { <Tick degrees={degrees}/> }
+    <text class="speed" x="50" y="6">"50"</text>
+    <text class="speed" x="85" y="6">"100 mm/s"</text>
+  </g>
+}
+
+view Tick(degrees: Int) {
+  live label = polar(F64(degrees), rim + 12.0)
+
+  <path
+    class="tick"
+    d="M {polar(F64(degrees), rim).svg()} L {polar(F64(degrees), rim + 3.0).svg()}"
+  />
+  if degrees % 90 == 0 { <text x={@label.x} y={@label.y}>"{degrees}°"</text> }
+}
+
+pub type Owner = player | truth
+
+// An arrow from the middle of the dial. It's drawn pointing up, and then turned.
+pub view ArrowMark(tip: Vector, owner: Owner) {
+  live length = Point.of(tip).length()
+  live head = min(@length, 11.0)
+
+  <path
+    class="arrow {owner.name}"
+    transform="rotate({Point.of(tip).bearing()})"
+    d="M 0 {-@length} l {@head * 0.5} {@head} H 1.5 V 0 H -1.5 V {@head - @length} H {@head * -0.5} Z"
+  />
+}

@@ -1,0 +1,81 @@
+// The dial on which the player draws their arrow.
+import ./arrow { Arrow }
+import ./dial_parts { ArrowMark, DialFace, dial_size, view_box }
+import ./vector { Vector }
+
+// Only one pointer drags at a time. If it's interrupted, the arrow goes back to how it was.
+data Drag { pointer: Int, before: Arrow }
+
+pub view Dial(edit aim: Arrow) {
+  var drag: Drag? = none
+
+  fn grab(event: PointerEvent) {
+    if event.button != 0 or @drag is not none { return }
+    @drag = Drag { pointer: event.id, before: @aim }
+    @aim = pointed_at(event)
+  }
+
+  fn follow(event: PointerEvent) {
+    if @drag?.pointer == event.id { @aim = pointed_at(event) }
+  }
+
+  fn release(event: PointerEvent) {
+    if @drag?.pointer == event.id { @drag = none }
+  }
+
+  fn abandon(event: PointerEvent) {
+    if @drag is some(drag) and drag.pointer == event.id { @aim = drag.before }
+    release(event)
+  }
+
+  fn nudge(event: KeyEvent) {
+    (right, down) = key_direction(event.key) else return
+    if event.alt or event.ctrl or event.meta { return }
+    event.prevent_default()
+    step = if event.shift { 1 } else { 5 }
+    @aim = arrow.toward(Vector { x: @aim.x + right * step, y: @aim.y + down * step })
+  }
+
+  <svg
+    id="dial"
+    class.dragging={@drag is not none}
+    viewBox={view_box}
+    role="application"
+    aria-label="Your arrow. Drag its tip, or move it with the arrow keys."
+    tabindex="0"
+    on.pointerdown={grab(event)}
+    on.pointermove={follow(event)}
+    on.pointerup={release(event)}
+    on.pointercancel={abandon(event)}
+    on.keydown={nudge(event)}
+  >
+    <DialFace/>
+    <circle class="handle" class.waiting={@aim == Vector {}} cx={@aim.x} cy={@aim.y} r="9"/>
+    if @aim == Vector {} {
+      <text class="prompt" y="-24">"Drag out an arrow"</text>
+    } else {
+      <ArrowMark tip={@aim} owner={:player}/>
+    }
+    <circle class="hub" r="2.5"/>
+  </svg>
+}
+
+fn pointed_at(event: PointerEvent) -> Arrow {
+  arrow.toward(Vector {
+    x: from_middle(event.x, event.width),
+    y: from_middle(event.y, event.height),
+  })
+}
+
+// A pointer may be dragged far outside the dial.
+fn from_middle(pixels: F64, size: F64) -> Int {
+  ((pixels / size - 0.5) * F64(dial_size)).round().to_int_clamped(-100_000, 100_000)
+}
+
+table key_direction(key: Str) -> (Int, Int)? {
+  "ArrowLeft"  => (-1, 0)
+  "ArrowRight" => (1, 0)
+  "ArrowUp"    => (0, -1)
+  "ArrowDown"  => (0, 1)
+  else         => none
+}
