@@ -32,6 +32,12 @@
   border-top: 1px solid var(--rule);
 }
 
+.paper > footer .primary { min-height: 2.75rem; padding-inline: 1.1rem; font-size: 1rem }
+.paper h2:focus { outline: none }
+
+.stake { font-size: 1rem }
+.stake strong { font: 700 1.3rem var(--font-heading); font-variant-numeric: lining-nums; white-space: nowrap }
+
 .eyebrow { color: var(--red); font-size: 0.75rem; font-weight: 700; letter-spacing: 0.12em; text-transform: uppercase }
 .hint { color: var(--pencil); font-size: 0.95rem }
 

@@ -9,6 +9,7 @@ view Page() {
     <main>
       if session.game.rounds.get(session.game.current) is some(round) {
         <RoundScreen
+          key={session.game.current}
           round={round}
           level={Level.all[session.game.current]}
           on.move={session.play(value)}

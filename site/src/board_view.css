@@ -5,11 +5,6 @@
 .rim { fill: none; stroke: #56684d; stroke-width: 3; transition: stroke 0.4s }
 .open .rim { stroke: var(--brass); stroke-width: 5 }
 
-.tag circle { fill: none; transition: fill 0.4s }
-.tag text { fill: #8fa893; font: 700 16px var(--font-heading); text-anchor: middle; dominant-baseline: central }
-.open .tag circle { fill: var(--ink); stroke: var(--cloth); stroke-width: 1.5 }
-.open .tag text { fill: white }
-
 /* A shutter rolls up slowly but snaps shut, so that it has closed before the board moves. */
 .shutter { transform-box: fill-box; transform-origin: top }
 .shutter.open { transform: scaleY(0); animation: roll-up 0.6s ease-in-out }

@@ -3,6 +3,7 @@ import ./point { Point, polar }
 import ./round { Round }
 import ./sheet { Place, board_size, place_count }
 import ./slot { Slot }
+import ./tag_view { Tag }
 
 const shutter_size = 150
 const light_spacing = 60.0
@@ -22,7 +23,11 @@ pub view Board(round: Round, is_down: Bool, drift: Point?) {
   for place in 0..place_count {
     <g class="slot ink-{place}" class.open={round.is_open(place)}>
       <path class="rim" d={@outlines[place]}/>
-      <Tag place={place}/>
+      <Tag
+        place={place}
+        at={Point.of(sheet.patch_corner(place)) + 34.0}
+        is_dim={not round.is_open(place)}
+      />
     </g>
   }
 }
@@ -67,15 +72,6 @@ view Shutter(place: Place, is_open: Bool) {
     width={shutter_size}
     height={shutter_size}
   />
-}
-
-view Tag(place: Place) {
-  live corner = sheet.patch_corner(place)
-
-  <g class="tag" transform="translate({@corner.x + 34} {@corner.y + 34})">
-    <circle r="13"/>
-    <text>{sheet.letter(place)}</text>
-  </g>
 }
 
 view Paints() {

@@ -1,5 +1,5 @@
 // Ways for page tests to play the game, and to read its drawings back.
-import test_tabs { BrowserTab, css, open_tab }
+import test_tabs { BrowserTab, css, open_tab, wait }
 import ./point { Point, polar }
 
 // Game 1, at ten frames a second.
@@ -36,3 +36,19 @@ pub fn arrow_tip(tab: BrowserTab, selector: Str) -> (F64, F64) {
   tip = polar(numbers_in(tab, selector, "transform")[0], -numbers_in(tab, selector, "d")[1])
   (tip.x.round(), tip.y.round())
 }
+
+// Draws an arrow with the keys, which is quicker in a test than dragging, and lifts the board.
+pub fn answer(tab: BrowserTab, x: Int, y: Int) {
+  tab.focus(css("#dial"))
+  press_for(tab, x, if x < 0 { "left" } else { "right" })
+  press_for(tab, y, if y < 0 { "up" } else { "down" })
+  tab.click("Lift the board")
+  wait(1.5s)
+}
+
+fn press_for(tab: BrowserTab, distance: Int, key: Str) {
+  for _ in 0..distance.abs() / 5 { tab.press(key) }
+  for _ in 0..distance.abs() % 5 { tab.press("shift+{key}") }
+}
+
+pub fn text_of(tab: BrowserTab, selector: Str) -> Text { tab.texts(css(selector)).join(" | ") }

@@ -2,17 +2,20 @@
 import ./point { Point }
 import ./puzzle { Puzzle }
 import ./sheet { Place, board_size, patch_size, place_count }
+import ./tag_view { Tag }
 import ./vector { Vector }
 
 // The patchwork repeats, and four copies of it cover the window wherever it has slid to.
-pub view Sheet(puzzle: Puzzle, offset: Vector) {
+pub view Sheet(puzzle: Puzzle, offset: Vector, has_tags: Bool) {
   live shift = (Point.of(offset) / F64(sheet.microns_per_mm)).wrapped(F64(board_size))
 
   <g class="sheet" transform="translate({@shift.svg()})">
     for top in [-board_size, 0] {
       for left in [-board_size, 0] {
         <g transform="translate({left} {top})">
-          for place in 0..place_count { <Patch puzzle={puzzle} place={place}/> }
+          for place in 0..place_count {
+            <Patch puzzle={puzzle} place={place} has_tag={has_tags}/>
+          }
         </g>
       }
     }
@@ -20,7 +23,7 @@ pub view Sheet(puzzle: Puzzle, offset: Vector) {
 }
 
 // The stripes are the dashes of one very wide line, which the inner <svg> crops to a square.
-view Patch(puzzle: Puzzle, place: Place) {
+view Patch(puzzle: Puzzle, place: Place, has_tag: Bool) {
   live corner = sheet.patch_corner(place)
   live slot = puzzle.slots[place]
 
@@ -35,5 +38,6 @@ view Patch(puzzle: Puzzle, place: Place) {
     />
     <rect class="seam" width={patch_size} height={patch_size} stroke-width={sheet.seam_width}/>
     <rect class="stitches" width={patch_size} height={patch_size}/>
+    if has_tag { <Tag place={place} at={Point { x: 34.0, y: 34.0 }}/> }
   </svg>
 }

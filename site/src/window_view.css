@@ -1,4 +1,5 @@
 .window {
+  align-self: start;
   padding: clamp(6px, 1.1vw, 14px);
   border-radius: 10px;
   background: linear-gradient(160deg, #7a4a2b, #4d2b18 55%, #5d361e);
@@ -33,3 +34,8 @@
 
 .price:hover span, .price:focus-visible span { background: var(--brass); color: #1d1608; scale: 1.2 }
 .price:focus-visible { outline: 2px solid var(--brass) }
+
+.sill { display: flex; justify-content: space-between; gap: 0.5rem; margin-top: clamp(6px, 1.1vw, 14px) }
+.sill button { border: 1px solid #a56f43; background: #3a2011; color: var(--cloth); box-shadow: none }
+.sill button:hover { background: #24130a }
+.sill button:focus-visible { outline: 2px solid var(--brass) }

@@ -1,4 +1,5 @@
 // The shop window, where the sheet slides behind the board.
+import icons { Icon }
 import ./arrow { Arrow }
 import ./board_view { Board }
 import ./point { Point }
@@ -7,14 +8,26 @@ import ./sheet { Place, board_size, place_count }
 import ./sheet_view { Sheet }
 import ./stage { FrameMs, Stage }
 import ./vector { Vector }
+import ./wording
 
-// A window shows one round, so give it a key that changes with the round.
+// When the board is up, this much of it still shows.
+const board_lip = 16
+
 pub view ShopWindow(round: Round, aim: Arrow, on.buy: Place) {
   var stage = Stage(round.puzzle.motion)
   var drift = Point {}
+  var is_paused = false
+  var is_lowered_again = false
   live lights: Point? = if aim == Vector {} { none } else { @drift }
 
   fn advance(ms: FrameMs) {
+    if round.is_over() and not @is_lowered_again {
+      @stage.raise_board(ms)
+    } else {
+      @stage.lower_board(ms)
+    }
+
+    if @is_paused { return }
     @stage.slide(ms)
     @drift += Point.of(aim) * (F64(ms) / 1000.0)
   }
@@ -30,12 +43,32 @@ pub view ShopWindow(round: Round, aim: Arrow, on.buy: Place) {
 
   <div class="window">
     <div class="glass" tabindex="-1">
-      <svg viewBox="0 0 {board_size} {board_size}" role="img" aria-label={description(round)}>
-        <Sheet puzzle={round.puzzle} offset={@stage.offset()}/>
-        <g class="board"><Board round={round} is_down={@stage.is_board_down()} drift={@lights}/></g>
+      <svg
+        viewBox="0 0 {board_size} {board_size}"
+        role="img"
+        aria-label={description(round, @stage.is_board_down())}
+      >
+        <Sheet
+          puzzle={round.puzzle}
+          offset={@stage.offset()}
+          has_tags={not @stage.is_board_down()}
+        />
+        <g class="board" transform="translate(0 {-board_height(@stage.lifted_ms)})">
+          <Board round={round} is_down={@stage.is_board_down()} drift={@lights}/>
+        </g>
       </svg>
-      for place in 0..place_count if not round.is_open(place) {
+      for place in 0..place_count if not round.is_over() and not round.is_open(place) {
         <PriceTag place={place} on.click={on.buy(place)}/>
+      }
+    </div>
+    <div class="sill">
+      <button class="small" on.click={@is_paused = not @is_paused}>
+        if @is_paused { <Icon name={icons.play}/>"Play" } else { <Icon name={icons.pause}/>"Pause" }
+      </button>
+      if round.is_over() {
+        <button class="small" on.click={@is_lowered_again = not @is_lowered_again}>
+          if @is_lowered_again { "Raise the board" } else { "Lower the board and look again" }
+        </button>
       }
     </div>
   </div>
@@ -46,7 +79,17 @@ fn next_frame_ms() -> Int { (await Window.next_frame()).to_int_clamped() }
 
 fn frame_length(from: Int, to: Int) -> FrameMs { (to - from).clamp(0, stage.longest_frame_ms) }
 
-fn description(round: Round) -> Text {
+// The board starts and stops gently.
+fn board_height(lifted_ms: Int) -> F64 {
+  progress = F64(lifted_ms) / F64(stage.lift_ms)
+  progress * progress * (3.0 - 2.0 * progress) * F64(board_size - board_lip)
+}
+
+fn description(round: Round, is_board_down: Bool) -> Text {
+  if not is_board_down {
+    return "The whole sheet slides at {wording.velocity(round.puzzle.motion)}"
+  }
+
   "Stripes slide behind slots {round.open_places().sorted().map(sheet.letter).join(", ")}"
 }
 

@@ -1,7 +1,7 @@
 // These tests work from what's drawn, since no claim covers a view.
 import test_tabs { BrowserTab, css, wait }
 import ./dealer
-import ./page_helpers { buy, numbers_in, open_game, shift_of }
+import ./page_helpers { answer, buy, numbers_in, open_game, shift_of }
 import ./point { Point, polar }
 
 with test_tabs
@@ -84,4 +84,43 @@ test "the stripes move just as the true motion would move them, even when the sh
     periods = (skipped.x * across.x + skipped.y * across.y) / period
     expect periods.is_near(periods.round(), 0.01)
   }
+}
+
+test "the shutters are closed whenever the board is off its rest" {
+  tab = open_game()
+  always(
+    () => shift_of(tab, ".board").y == 0.0 or tab.count(css(".shutter.open")) == 0,
+    () => {
+      answer(tab, 5, 0)
+      expect shift_of(tab, ".board").y == -584.0 and tab.count(css(".price")) == 0
+      wait(4s)
+      tab.click("Lower the board and look again")
+      wait(1.5s)
+    },
+  )
+
+  expect tab.count(css(".shutter.open")) == 3 and tab.count(css(".price")) == 0
+  for place in 0..9 {
+    expect not shows_a_seam(read_outline(tab, place), shift_of(tab, ".sheet"))
+  }
+}
+
+test "in the open, the sheet slides at its true velocity" {
+  tab = open_game()
+  answer(tab, 5, 0)
+  before = shift_of(tab, ".sheet")
+  wait(3s)
+  moved = (shift_of(tab, ".sheet") - before).wrapped(600.0)
+  expect (moved - Point { x: 3.0 * 32.0, y: 600.0 - 3.0 * 57.0 }).length() < 0.1
+}
+
+test "Pause stops the sheet, but the board still lifts" {
+  tab = open_game()
+  tab.click("Pause")
+  before = shift_of(tab, ".sheet")
+  answer(tab, 5, 0)
+  expect shift_of(tab, ".sheet") == before and shift_of(tab, ".board").y == -584.0
+  tab.click("Play")
+  wait(300ms)
+  expect shift_of(tab, ".sheet") != before
 }

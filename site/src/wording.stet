@@ -1,4 +1,5 @@
 // How the page words its numbers.
+import ./level { Level }
 import ./point { Point }
 import ./vector { Vector }
 
@@ -7,9 +8,20 @@ pub fn signed(number: Int) -> Text {
   if number < 0 { "−{-number}" } else { "{number}" }
 }
 
+pub fn points(count: Int) -> Text {
+  if count.abs() == 1 { "{signed(count)} point" } else { "{signed(count)} points" }
+}
+
+pub fn miss(distance: Int) -> Text {
+  if distance == 0 { "Dead on" } else { "{distance} mm/s out" }
+}
+
+pub fn window_count(level: Level) -> Text { "Window {Int(level) + 1} of {Level.all.size}" }
+
 pub fn velocity(motion: Vector) -> Text {
   "{motion.length()} mm/s at {Point.of(motion).bearing().round().to_int_clamped() % 360}°"
 }
 
 expect velocity(Vector { x: -30, y: 40 }) == "50 mm/s at 217°"
 expect velocity(Vector { y: -7 }) == "7 mm/s at 0°"
+expect [-2, -1, 0, 1].map(points) == ["−2 points", "−1 point", "0 points", "1 point"]

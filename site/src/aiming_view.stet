@@ -1,0 +1,42 @@
+// The card beside the window while the board is still down.
+import icons { Icon }
+import ./arrow { Arrow }
+import ./dial_view { Dial }
+import ./level { Level, hint }
+import ./round { Round, best_aim }
+import ./vector { Vector }
+import ./wording
+
+pub view Aiming(round: Round, level: Level, edit aim: Arrow, on.lift) {
+  live has_arrow = @aim != Vector {}
+
+  <header>
+    <p class="eyebrow">{wording.window_count(level)}</p>
+    <h2 tabindex="-1" autofocus>{level.title}</h2>
+    <p class="hint">{hint(level)}</p>
+  </header>
+  <figure on.keydown.enter={if @has_arrow { on.lift() }}>
+    <Dial aim={edit @aim}/>
+    <figcaption role="status">
+      if @has_arrow { "Your arrow: {wording.velocity(@aim)}" } else { "No arrow yet" }
+    </figcaption>
+  </figure>
+  <div class="notes">
+    <h3>"Which way is the sheet really sliding?"</h3>
+    <ol class="steps">
+      <li>"Drag an arrow for its direction. A longer arrow is faster."</li>
+      <li>
+        "Lights drift over the board as your arrow says. Could a sheet that moved like them explain every slot?"
+      </li>
+      <li>"In doubt? Open another slot, for one point."</li>
+    </ol>
+  </div>
+  <footer>
+    <p class="stake">
+      "Worth up to " <strong>{wording.points(best_aim - round.bought.size)}</strong>
+    </p>
+    <button class="primary" disabled={not @has_arrow} on.click={on.lift()}>
+      <Icon name={icons.arrow_up_from_line}/>"Lift the board"
+    </button>
+  </footer>
+}

@@ -1,0 +1,53 @@
+// In game 1, the first sheet slides at (32, -57), and the second at (-37, 51).
+import test_tabs { css, wait }
+import ./page_helpers { answer, arrow_tip, buy, drag_arrow, open_game, text_of }
+
+with test_tabs
+
+test "the board can't be lifted without an arrow" {
+  tab = open_game()
+  tab.press_in(css("#dial"), "enter")
+  expect tab.is_disabled("Lift the board")
+  tab.press("up")
+  expect tab.is_enabled("Lift the board")
+  tab.press("enter")
+  expect text_of(tab, "h2") == "Fleeced! 61 mm/s out." and tab.is_focused(css("h2"))
+}
+
+test "the verdict gives both motions, the miss and the sum" {
+  tab = open_game()
+  expect text_of(tab, ".stake") == "Worth up to 10 points"
+  buy(tab, "A")
+  buy(tab, "H")
+  expect text_of(tab, ".stake") == "Worth up to 8 points"
+
+  answer(tab, 20, -52)  // That's out by (12, 5).
+  expect text_of(tab, "h2") == "A close shave. 13 mm/s out."
+  expect text_of(tab, ".legend span") == "The sheet: 65 mm/s at 29° | You: 56 mm/s at 21°"
+  expect arrow_tip(tab, ".arrow.truth") == (32.0, -57.0)
+  expect arrow_tip(tab, ".arrow.player") == (20.0, -52.0)
+  expect text_of(tab, ".stake") == "8 for aim − 2 slots = 6 points"
+  expect text_of(tab, ".score") == "Score 6"
+}
+
+test "the next window starts afresh, with its board down" {
+  tab = open_game()
+  buy(tab, "A")
+  answer(tab, 32, -57)
+  expect text_of(tab, "h2") == "Razor sharp! Dead on."
+  tab.click("Next window")
+  expect text_of(tab, ".eyebrow") == "Window 2 of 5" and text_of(tab, ".score") == "Score 9"
+  expect text_of(tab, ".slot.open") == "C | I" and tab.count(css(".shutter.open")) == 2
+  expect text_of(tab, "figcaption") == "No arrow yet" and tab.count(css(".lights")) == 0
+}
+
+test "a double click buys one slot, and doesn't skip the verdict" {
+  tab = open_game()
+  tab.double_click("Open slot E for 1 point")
+  expect text_of(tab, ".score") == "Score −1"
+  drag_arrow(tab, 32, -57)
+  tab.double_click("Lift the board")
+  expect tab.is_disabled("Next window")
+  wait(1.5s)
+  expect tab.is_enabled("Next window") and text_of(tab, ".score") == "Score 9"
+}
