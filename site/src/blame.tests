@@ -1,0 +1,30 @@
+// The sample slides at (60, 0). A suggests (15, -26), B (45, 26), C (0, -50) and D the truth.
+import ./samples { rightward, sample_puzzle }
+
+test "whoever copies a slot was misled by that slot" {
+  var round = Round(sample_puzzle())
+  for place in 0..9 { round.buy(place) }
+  for place in [0, 1, 2, 4, 5, 6, 7, 8] {
+    expect culprit(round, round.puzzle.suggestion(place)) == place
+  }
+}
+
+test "the blame goes to the slot that moved the answer most, which needn't be the nearest" {
+  // This is 30 from A and 26 from B, where the truth is 52 from A and 30 from B.
+  expect culprit(Round(sample_puzzle()), Vector { x: 35, y: -3 }) == 0
+}
+
+test "a shuttered slot gets no blame" {
+  var round = Round(sample_puzzle())
+  expect culprit(round, Vector { y: -50 }) == 0
+  round.buy(2)
+  expect culprit(round, Vector { y: -50 }) == 2
+}
+
+test "no slot is blamed for an answer that's right, or that strays away from them all" {
+  var round = Round(sample_puzzle())
+  round.buy(3)
+  expect culprit(round, rightward) is none
+  expect culprit(round, Vector { x: 61 }) is none
+  expect culprit(round, Vector { x: 90, y: -10 }) is none
+}
