@@ -1,7 +1,7 @@
 // The card beside the window once the board has lifted.
 import icons { Icon }
 import ./arrow { Arrow }
-import ./dial_parts { ArrowMark, DialFace, view_box }
+import ./evidence_view { Evidence }
 import ./level { Level }
 import ./round { Round, aim_points }
 import ./stage
@@ -18,13 +18,7 @@ pub view Debrief(round: Round, level: Level, answer: Arrow, on.go_on) {
       <span class="player">"You: {wording.velocity(answer)}"</span>
     </p>
   </header>
-  <figure>
-    <svg viewBox={view_box}>
-      <DialFace/>
-      <ArrowMark tip={round.puzzle.motion} owner={:truth}/>
-      <ArrowMark tip={answer} owner={:player}/>
-    </svg>
-  </figure>
+  <Evidence round={round} answer={answer}/>
   <footer>
     <Sum round={round} earned={aim_points(@miss)}/>
     <NextButton is_last={level == Level.all.last()} on.click={on.go_on()}/>

@@ -1,0 +1,92 @@
+// The diagram, with the list that steps through it a slot at a time.
+import ./arrow { Arrow }
+import ./blame
+import ./diagram_view { Diagram }
+import ./narrowing
+import ./round { Round }
+import ./sheet { Place, letter }
+import ./wording
+
+// The slots are added over this long, however many there are.
+const replay_time = 3s
+
+pub view Evidence(round: Round, answer: Arrow) {
+  live places = round.open_places()
+  live counts = narrowing.arrows_left(round)
+  live culprit = blame.culprit(round, answer)
+  var shown = 0
+  var is_replaying = true
+
+  task replay {
+    run while @is_replaying
+
+    while @shown < @places.size {
+      await sleep(replay_time / @places.size)
+      @shown += 1
+    }
+  }
+
+  fn show(count: Int) {
+    @is_replaying = false
+    @shown = count
+  }
+
+  <figure>
+    <Diagram puzzle={round.puzzle} places={@places[..@shown]} answer={answer} culprit={@culprit}/>
+    <figcaption>{caption(round, @places[..@shown].last())}</figcaption>
+  </figure>
+  <div class="notes">
+    <Blame round={round} answer={answer} culprit={@culprit}/>
+    <div>
+      <h3 id="narrowing">"Arrows that still fit"</h3>
+      <ol aria-labelledby="narrowing">
+        for step, count in @counts key step {
+          <li>
+            <button
+              class="plain step"
+              class.ahead={step > @shown}
+              aria-pressed={step == @shown}
+              on.click={show(step)}
+            >
+              <StepName place={@places[..step].last()}/>
+              " " <span class="count">{count.with_commas()}</span>
+            </button>
+          </li>
+        }
+      </ol>
+    </div>
+  </div>
+}
+
+fn caption(round: Round, latest: Place?) -> Text {
+  place = latest
+    else return "Before you look through a slot, any arrow on the dial could be the true one."
+  "Slot {letter(place)} suggested {wording.velocity(round.puzzle.suggestion(place))}, "
+    + "but any arrow that ends in its band would look the same."
+}
+
+view StepName(place: Place?) {
+  if place is some(opened) {
+    <span>"After slot " <b class="letter ink-{opened}">{letter(opened)}</b></span>
+  } else {
+    <span>"At first"</span>
+  }
+}
+
+view Blame(round: Round, answer: Arrow, culprit: Place?) {
+  if culprit is some(place) {
+    <p class="blame ink-{place}">
+      <strong>"Slot {letter(place)} misled you most."</strong>
+      " It suggested {wording.velocity(round.puzzle.suggestion(place))}, and you strayed toward that."
+    </p>
+  } else {
+    <p class="blame">
+      <strong>"No slot misled you."</strong>
+      if answer == round.puzzle.motion {
+        " You saw through every one of them."
+      } else {
+        " You strayed, but not toward anything that they suggested."
+      }
+    </p>
+  }
+}
