@@ -9,9 +9,19 @@ test "whoever copies a slot was misled by that slot" {
   }
 }
 
-test "the blame goes to the slot that moved the answer most, which needn't be the nearest" {
-  // This is 30 from A and 26 from B, where the truth is 52 from A and 30 from B.
-  expect culprit(Round(sample_puzzle()), Vector { x: 35, y: -3 }) == 0
+test "the blame goes to the slot that pulled hardest, which needn't be the nearest" {
+  // This is 30.5 from A and 30.7 from B, where the truth is 52 from A and 30 from B.
+  expect pull_of(Round(sample_puzzle()), 0, Vector { x: 35, y: -3 }) == 42
+  expect pull_of(Round(sample_puzzle()), 1, Vector { x: 35, y: -3 }) == 0
+
+  // This is 35.2 from A and 25.2 from B.
+  expect culprit(Round(sample_puzzle()), Vector { x: 35, y: 3 }) == 0
+}
+
+test "a far slot isn't blamed when the answer has nearly reached a closer one" {
+  var round = Round(sample_puzzle())
+  round.buy(2)
+  expect culprit(round, Vector { x: 17, y: -24 }) == 0
 }
 
 test "a shuttered slot gets no blame" {

@@ -77,7 +77,8 @@ view Blame(round: Round, answer: Arrow, culprit: Place?) {
   if culprit is some(place) {
     <p class="blame ink-{place}">
       <strong>"Slot {letter(place)} misled you most."</strong>
-      " It suggested {wording.velocity(round.puzzle.suggestion(place))}, and you strayed toward that."
+      " It suggested {wording.velocity(round.puzzle.suggestion(place))}, "
+      "and drew you {blame.pull_of(round, place, answer)}% of the way there."
     </p>
   } else {
     <p class="blame">

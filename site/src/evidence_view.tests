@@ -58,7 +58,7 @@ test "the slot that misled the player most is named, and marked on the diagram" 
   answer(tab, 40, -10)
   wait(2s)
   expect text_of(tab, ".blame")
-    == "Slot F misled you most. It suggested 82 mm/s at 140°, and you strayed toward that."
+    == "Slot F misled you most. It suggested 82 mm/s at 140°, and drew you 40% of the way there."
   expect numbers_in(tab, ".lure.ink-5 path", "d") == [40.0, -10.0, 53.0, 63.0]
 }
 
