@@ -10,14 +10,20 @@ import ./tag_view { Tag }
 
 // `places` are the slots to draw, in the order that they were opened. The last is picked out.
 pub view Diagram(puzzle: Puzzle, places: List<Place>, answer: Arrow, culprit: Place?) {
-  <svg viewBox={view_box} role="img" aria-label="Each slot allows a band of arrows, and the bands cross at the true one.">
+  <svg
+    viewBox={view_box}
+    role="img"
+    aria-label="Each slot allows a band of arrows, and the bands cross at the true one."
+  >
     <clipPath id="disc"><circle r={top_speed}/></clipPath>
     <DialFace/>
     <g clip-path="url(#disc)">
       <g class="ruled-out">
         for place in places { <RuledOut puzzle={puzzle} place={place}/> }
       </g>
-      for place in places { <Band puzzle={puzzle} place={place} is_latest={place == places.last()}/> }
+      for place in places {
+        <Band puzzle={puzzle} place={place} is_latest={place == places.last()}/>
+      }
     </g>
     for place in places {
       <path class="suggestion ink-{place}" d="M 0 0 L {Point.of(puzzle.suggestion(place)).svg()}"/>
@@ -25,7 +31,9 @@ pub view Diagram(puzzle: Puzzle, places: List<Place>, answer: Arrow, culprit: Pl
     if culprit is some(place) and places.has(place) {
       <Lure place={place} from={Point.of(answer)} to={Point.of(puzzle.suggestion(place))}/>
     }
-    for place in places { <Tag place={place} at={Point.of(puzzle.suggestion(place))} scale={0.45}/> }
+    for place in places {
+      <Tag place={place} at={Point.of(puzzle.suggestion(place))} scale={0.45}/>
+    }
     <ArrowMark tip={puzzle.motion} owner={:truth}/>
     <ArrowMark tip={answer} owner={:player}/>
     <circle class="hub" r="2.5"/>

@@ -21,8 +21,10 @@ pub type Puzzle {
     every a in 0..b { disagree(@slots[a], @slots[b]) }
   }
 
+// Each slot has a stripe angle of its own, and suggests a direction of its own.
 pub fn disagree(a: Slot, b: Slot) -> Bool {
-  angle.between_directions(a.heading(), b.heading()) >= least_disagreement
+  angle.between_lines(a.across, b.across) > 0
+    and angle.between_directions(a.heading(), b.heading()) >= least_disagreement
 }
 
 // This is the only way to make a puzzle. It returns none for one that would break a rule.

@@ -17,4 +17,5 @@ test "an opening needs two clearly different stripe angles" {
 test "a board needs nine slots that all disagree" {
   expect Puzzle.of(rightward, sample_slots[..8], [0, 1]) is none
   expect Puzzle.of(rightward, sample_slots[..8] + [Slot { across: 80, lean: 50 }], [0, 1]) is none
+  expect Puzzle.of(rightward, sample_slots[..8] + [Slot { across: 140, lean: 40 }], [0, 1]) is none
 }

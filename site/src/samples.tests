@@ -14,7 +14,7 @@ pub const sample_slots: List<Slot> = [
   Slot { across: 70 },
   Slot { across: 140 },
   Slot { across: 160 },
-  Slot { across: 140, lean: 40 },
+  Slot { across: 130, lean: 50 },
 ]
 
 // The sheet slides right at 60 mm/s, and slots A and B are open.
