@@ -20,7 +20,7 @@
 .paper > .notes { grid-area: notes; align-self: center; display: grid; gap: 0.7rem }
 .paper h2 { font-size: clamp(1.25rem, 2.3vw, 1.85rem); line-height: 1.2 }
 .paper h3 { font-size: 1.2rem; line-height: 1.2 }
-.paper figcaption { color: var(--soot); font-size: 0.95rem; font-variant-numeric: tabular-nums; text-align: center }
+.paper figcaption { font-variant-numeric: tabular-nums; text-align: center }
 
 .paper > footer {
   grid-area: footer;
@@ -35,6 +35,7 @@
 .paper > footer .primary { min-height: 2.75rem; padding-inline: 1.1rem; font-size: 1rem }
 .paper h2:focus { outline: none }
 
+.reading { color: var(--soot); font-size: 0.95rem }
 .stake { font-size: 1rem }
 .stake strong { font: 700 1.3rem var(--font-heading); font-variant-numeric: lining-nums; white-space: nowrap }
 

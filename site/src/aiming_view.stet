@@ -17,7 +17,7 @@ pub view Aiming(round: Round, level: Level, edit aim: Arrow, on.lift) {
   </header>
   <figure on.keydown.enter={if @has_arrow { on.lift() }}>
     <Dial aim={edit @aim}/>
-    <figcaption role="status">
+    <figcaption class="reading" role="status">
       if @has_arrow { "Your arrow: {wording.velocity(@aim)}" } else { "No arrow yet" }
     </figcaption>
   </figure>

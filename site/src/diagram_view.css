@@ -1,11 +1,10 @@
 svg { display: block; width: 100% }
 
-.ruled-out { fill: #8a7550; opacity: 0.24 }
-.ruled-out g, .band, .suggestion, .lure { animation: appear 0.5s ease-out }
-
-.band rect { fill: var(--ink); fill-opacity: 0.16; transition: fill-opacity 0.3s }
-.band path { stroke: var(--ink); stroke-width: 0.6 }
-.band.latest rect { fill-opacity: 0.3 }
+.ruled-out { fill: #e9dfc9 }
+.possible { fill: white }
+.band { fill: var(--ink); fill-opacity: 0.17 }
+.edges { stroke: var(--ink); stroke-width: 0.55 }
+.blackout, .band, .edges, .suggestion, .lure { animation: appear 0.5s ease-out }
 
 .suggestion { stroke: var(--ink); stroke-width: 1.1 }
 

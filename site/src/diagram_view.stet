@@ -8,7 +8,7 @@ import ./puzzle { Puzzle }
 import ./sheet { Place }
 import ./tag_view { Tag }
 
-// `places` are the slots to draw, in the order that they were opened. The last is picked out.
+// `places` are the slots to draw, in the order that they were opened.
 pub view Diagram(puzzle: Puzzle, places: List<Place>, answer: Arrow, culprit: Place?) {
   <svg
     viewBox={view_box}
@@ -16,15 +16,18 @@ pub view Diagram(puzzle: Puzzle, places: List<Place>, answer: Arrow, culprit: Pl
     aria-label="Each slot allows a band of arrows, and the bands cross at the true one."
   >
     <clipPath id="disc"><circle r={top_speed}/></clipPath>
-    <DialFace/>
-    <g clip-path="url(#disc)">
-      <g class="ruled-out">
-        for place in places { <RuledOut puzzle={puzzle} place={place}/> }
+    <mask id="still-possible">
+      <circle r={top_speed} fill="white"/>
+      for place in places { <RuledOut puzzle={puzzle} place={place}/> }
+    </mask>
+    <DialFace>
+      <circle class="ruled-out" r={top_speed}/>
+      <g clip-path="url(#disc)">
+        for place in places { <Band puzzle={puzzle} place={place}/> }
+        <circle class="possible" r={top_speed} mask="url(#still-possible)"/>
+        for place in places { <BandEdges puzzle={puzzle} place={place}/> }
       </g>
-      for place in places {
-        <Band puzzle={puzzle} place={place} is_latest={place == places.last()}/>
-      }
-    </g>
+    </DialFace>
     for place in places {
       <path class="suggestion ink-{place}" d="M 0 0 L {Point.of(puzzle.suggestion(place)).svg()}"/>
     }
@@ -40,26 +43,39 @@ pub view Diagram(puzzle: Puzzle, places: List<Place>, answer: Arrow, culprit: Pl
   </svg>
 }
 
-// A band lies along its slot's stripes. It's drawn level, this far up the dial, and then turned.
-fn band_height(puzzle: Puzzle, place: Place) -> F64 {
-  F64(puzzle.slots[place].reading(puzzle.motion)) / F64(angle.unit_length)
-}
-
+// A band lies along its slot's stripes. It's drawn level, moved up by the slot's reading, and
+// turned.
 fn band_placement(puzzle: Puzzle, place: Place) -> Text {
-  "rotate({puzzle.slots[place].across}) translate(0 {-band_height(puzzle, place)})"
+  slot = puzzle.slots[place]
+  "rotate({slot.across}) translate(0 {-on_dial(slot.reading(puzzle.motion))})"
 }
 
-view Band(puzzle: Puzzle, place: Place, is_latest: Bool) {
-  <g class="band ink-{place}" class.latest={is_latest} transform={band_placement(puzzle, place)}>
-    <rect x={-top_speed} y={-tolerance} width={2 * top_speed} height={2 * tolerance}/>
-    <path d="M {-top_speed} 0 H {top_speed}"/>
+fn on_dial(reading: Int) -> F64 { F64(reading) / F64(angle.unit_length) }
+
+view Band(puzzle: Puzzle, place: Place) {
+  live reach = on_dial(tolerance(puzzle, place))
+
+  <g class="band ink-{place}" transform={band_placement(puzzle, place)}>
+    <rect x={-top_speed} y={-@reach} width={2 * top_speed} height={2.0 * @reach}/>
   </g>
 }
 
-// This shades both sides of a band, so only what every slot allows stays white.
+view BandEdges(puzzle: Puzzle, place: Place) {
+  live reach = on_dial(tolerance(puzzle, place))
+
+  <path
+    class="edges ink-{place}"
+    transform={band_placement(puzzle, place)}
+    d="M {-top_speed} {-@reach} H {top_speed} M {-top_speed} {@reach} H {top_speed}"
+  />
+}
+
+// This blacks out both sides of a band in the mask, so only what every slot allows stays white.
 view RuledOut(puzzle: Puzzle, place: Place) {
-  <g transform={band_placement(puzzle, place)}>
-    for top in [-tolerance - 2 * top_speed, tolerance] {
+  live reach = on_dial(tolerance(puzzle, place))
+
+  <g class="blackout" fill="black" transform={band_placement(puzzle, place)}>
+    for i, top in [-@reach - F64(2 * top_speed), @reach] key i {
       <rect x={-top_speed} y={top} width={2 * top_speed} height={2 * top_speed}/>
     }
   </g>

@@ -9,9 +9,11 @@ pub const view_box = "-120 -120 240 240"
 
 const rim = F64(top_speed)
 
-pub view DialFace() {
+// Its children are drawn on the disc, under the scale.
+pub view DialFace(children: view() = view() {}) {
   <g class="dial-face" aria-hidden="true">
     <circle class="disc" r={top_speed}/>
+    children()
     for speed in 25..top_speed by 25 { <circle class="ring" r={speed}/> }
     <path class="ring" d="M {-top_speed} 0 H {top_speed} M 0 {-top_speed} V {top_speed}"/>
     for degrees in 0..360 by 10 { <Tick degrees={degrees}/> }
@@ -35,11 +37,11 @@ pub type Owner = player | truth
 // An arrow from the middle of the dial. It's drawn pointing up, and then turned.
 pub view ArrowMark(tip: Vector, owner: Owner) {
   live length = Point.of(tip).length()
-  live head = min(@length, 11.0)
+  live head = min(@length, 9.0)
 
   <path
     class="arrow {owner.name}"
     transform="rotate({Point.of(tip).bearing()})"
-    d="M 0 {-@length} l {@head * 0.5} {@head} H 1.5 V 0 H -1.5 V {@head - @length} H {@head * -0.5} Z"
+    d="M 0 {-@length} l {@head * 0.5} {@head} H 1.3 V 0 H -1.3 V {@head - @length} H {@head * -0.5} Z"
   />
 }

@@ -1,5 +1,5 @@
 /* The caption keeps room for two lines, so that the diagram stays still as it changes. */
-figure figcaption { min-height: 2.7em; color: var(--pencil); font-size: 0.85rem; line-height: 1.35 }
+figcaption { min-height: 2.7em; color: var(--pencil); font-size: 0.87rem; line-height: 1.35 }
 
 .blame {
   padding: 0.55rem 0.7rem;

@@ -62,7 +62,7 @@ fn caption(round: Round, latest: Place?) -> Text {
   place = latest
     else return "Before you look through a slot, any arrow on the dial could be the true one."
   "Slot {letter(place)} suggested {wording.velocity(round.puzzle.suggestion(place))}, "
-    + "but any arrow that ends in its band would look the same."
+    + "but any arrow that ends in its band would look much the same."
 }
 
 view StepName(place: Place?) {

@@ -4,7 +4,6 @@
 //   F     80°                     41.4     (53, 63)
 //   G     20°                     64.5     (-29, -79)
 //   C     340°                    42.6     (-62, -23)
-//   H     10°                     61.7     (11, -61)
 import test_tabs { css, wait }
 import ./page_helpers { answer, buy, numbers_in, open_game, shift_of, text_of }
 import ./point { Point }
@@ -13,11 +12,11 @@ with test_tabs
 
 test "the list counts the arrows that each slot leaves, in the order that they were opened" {
   tab = open_game()
-  buy(tab, "H")
+  buy(tab, "E")
   answer(tab, 5, 0)
   expect tab.texts(css(".step")) == [
-    "At first 31,417", "After slot F 1,821", "After slot G 115", "After slot C 87",
-    "After slot H 87",
+    "At first 31,417", "After slot F 2,264", "After slot G 279", "After slot C 161",
+    "After slot E 133",
   ]
 }
 
@@ -35,18 +34,19 @@ test "each slot is drawn as a band along its stripes, with its suggestion" {
     expect shift_of(tab, "figure .tag.ink-{place}") == Point { x, y }
   }
 
-  expect numbers_in(tab, ".band.ink-5 rect", "y") == [-5.0]
-  expect numbers_in(tab, ".band.ink-5 rect", "height") == [10.0]
+  // A band reaches 15% of its slot's speed to either side.
+  expect numbers_in(tab, ".band.ink-5 rect", "y")[0].is_near(-6.21, 0.02)
+  expect numbers_in(tab, ".band.ink-5 rect", "height")[0].is_near(12.42, 0.02)
 }
 
 test "the slots appear one by one, until the player picks a step" {
   tab = open_game()
   answer(tab, 5, 0)
   expect text_of(tab, "figure .tag") == "F"
-  tab.click("After slot G 115")
+  tab.click("After slot G 279")
   wait(5s)
-  expect text_of(tab, "figure .tag") == "F | G" and tab.count(css(".ruled-out g")) == 2
-  expect text_of(tab, "[aria-pressed=true]") == "After slot G 115"
+  expect text_of(tab, "figure .tag") == "F | G" and tab.count(css("#still-possible g")) == 2
+  expect text_of(tab, "[aria-pressed=true]") == "After slot G 279"
   expect text_of(tab, "figcaption").starts_with("Slot G suggested 84 mm/s at 340°,")
 
   tab.click("At first 31,417")
