@@ -14,7 +14,7 @@ h1 {
   text-shadow: 0 2px 0 #0008;
 }
 
-.score { margin: 0; color: #c5cbd8; white-space: nowrap }
+.game-name, .score { margin: 0; color: #c5cbd8; white-space: nowrap }
 .score strong { color: var(--cloth); font: 700 1.5em var(--font-heading); font-variant-numeric: lining-nums }
 
 /* The pole's stripes really move sideways. */

@@ -1,7 +1,10 @@
+import site
 import ./level { Level }
 import ./round_view { RoundScreen }
 import ./session
 import ./wording { signed }
+
+const config = site.Config { base: "./" }
 
 view Page() {
   <div class="shop light">
@@ -9,7 +12,7 @@ view Page() {
     <main>
       if session.game.rounds.get(session.game.current) is some(round) {
         <RoundScreen
-          key={session.game.current}
+          key="{session.number}-{session.game.current}"
           round={round}
           level={Level.all[session.game.current]}
           on.move={session.play(value)}
@@ -23,6 +26,9 @@ view Sign() {
   <header class="sign">
     <div class="pole" aria-hidden="true"></div>
     <h1>"Behind the Barber’s Window"</h1>
+    <p class="game-name">
+      if session.number == session.todays_number { "Today’s game" } else { "Game {session.number}" }
+    </p>
     <p class="score">"Score " <strong>{signed(session.game.total())}</strong></p>
   </header>
 }

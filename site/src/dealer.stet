@@ -1,6 +1,7 @@
 // Deals a game's puzzles from its number, so that everyone who plays that number gets the same.
 // The dealer only proposes, and `Puzzle.of` decides.
 import random { Rng }
+import time { Date }
 import ./angle { Angle }
 import ./arrow
 import ./level { Level }
@@ -15,6 +16,13 @@ pub type GameNumber = Int where 1 <= it <= game_count
 
 // A lean of 0 is here twice, so that round slots aren't rare.
 const leans: List<Lean> = [-60, -50, -40, 0, 0, 40, 50, 60]
+
+const first_day = Date { year: 2027, month: 1, day: 1 }
+
+// Each day has a game of its own.
+pub fn number_for(day: Date) -> GameNumber {
+  (day.day_number() - first_day.day_number()).floor_mod(game_count) + 1
+}
 
 pub fn deal(number: GameNumber, level: Level) -> Puzzle {
   var rng = random.stream(number, Int(level))

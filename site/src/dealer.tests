@@ -36,3 +36,9 @@ test "a number always deals the same, and the next deals something else" {
   expect deal(7, :trim).motion != deal(8, :trim).motion
   expect deal(7, :trim).motion != deal(7, :sides).motion
 }
+
+test "the days count up from the start of 2027, and wrap round" {
+  expect number_for(Date { year: 2027, month: 1, day: 1 }) == 1
+  expect number_for(Date { year: 2027, month: 2, day: 1 }) == 32
+  expect number_for(Date { year: 2026, month: 12, day: 31 }) == game_count
+}

@@ -1,10 +1,26 @@
-// The game that's being played.
+// The game that's being played. The address says which, and the browser keeps its moves.
+import locale
+import router
+import storage
+import time
 import ./dealer { GameNumber }
+import ./diary { Diary }
 import ./game { Move }
 
-pub var number: GameNumber = 1
-var moves: List<Move> = []
+// This is read once, so that midnight doesn't take a game away in the middle.
+pub var todays_number = dealer.number_for(today())
 
+live saved = storage.slot("diary", Diary())
+live moves = @saved.value.moves_of(@number)
+
+pub live number: GameNumber = number_in_address() else @todays_number
 pub live game = game.replay(@number, @moves)
 
-pub fn play(move: Move) { @moves.push(move) }
+fn today() -> time.Date { locale.local_date(Clock.now()) else time.date(Clock.now()) }
+
+fn number_in_address() -> GameNumber? { GameNumber.of(try (try router.query("game")).to_int()) }
+
+pub fn play(move: Move) {
+  (game_number, seen) = (@number, @moves.size)
+  @saved.change(it => it.record(game_number, move, seen))
+}

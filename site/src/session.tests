@@ -1,0 +1,75 @@
+import test_tabs { css, open_blank_tab, open_tab, wait }
+import ./page_helpers { answer, buy, open_game, text_of }
+
+with test_tabs
+
+// A test's clock starts on 1 March 2027, which is day 60.
+test "the address picks the game, and today's stands in for anything else" {
+  tab = open_tab("/?game=60")
+  todays = tab.attribute(css(".face"), "d")
+  for address in ["/", "/?game=0", "/?game=10000", "/?game=soon"] {
+    tab.visit(address)
+    expect text_of(tab, ".game-name") == "Today’s game"
+      and tab.attribute(css(".face"), "d") == todays
+  }
+
+  tab.visit("/?game=61")
+  expect text_of(tab, ".game-name") == "Game 61" and tab.attribute(css(".face"), "d") != todays
+}
+
+test "a reload doesn't refund a slot, or take back an answer" {
+  tab = open_game()
+  buy(tab, "A")
+  tab.reload()
+  expect text_of(tab, ".slot.open") == "A | C | F | G" and text_of(tab, ".score") == "Score −1"
+
+  answer(tab, 20, -52)
+  tab.reload()
+  expect text_of(tab, "h2") == "A close shave. 13 mm/s out." and text_of(tab, ".score") == "Score 7"
+}
+
+test "each game keeps its own moves" {
+  tab = open_game()
+  buy(tab, "A")
+  tab.visit("/?game=2")
+  expect text_of(tab, ".score") == "Score 0"
+  tab.back()
+  expect text_of(tab, ".score") == "Score −1"
+}
+
+test "two tabs play one game" {
+  (left, right) = (open_game(), open_game())
+  buy(left, "A")
+  buy(right, "B")
+  expect text_of(left, ".score") == "Score −2" and text_of(right, ".score") == "Score −2"
+  answer(right, 32, -57)
+  expect text_of(left, "h2") == "Razor sharp! Dead on."
+}
+
+test "a tab that has fallen behind doesn't spend a point on a window that it hasn't shown" {
+  ahead = open_game()
+  answer(ahead, 32, -57)
+  ahead.click("Next window")
+
+  behind = open_tab("/?game=1", browser: "other")
+  behind.store(:local, "diary", ahead.stored(:local, "diary"), is_heard: false)
+  buy(behind, "A")
+  expect text_of(behind, ".eyebrow") == "Window 2 of 5" and text_of(behind, ".score") == "Score 10"
+}
+
+test "a game can be played when what's saved is damaged" {
+  tab = open_blank_tab()
+  tab.store(:local, "diary", "\{\"games\": 7")
+  tab.visit("/?game=1")
+  buy(tab, "A")
+  expect text_of(tab, ".score") == "Score −1"
+}
+
+test "a game can be played when nothing can be saved" {
+  tab = open_game()
+  tab.set_storage_full(true)
+  buy(tab, "A")
+  buy(tab, "B")
+  answer(tab, 32, -57)
+  expect text_of(tab, ".score") == "Score 8"
+}
