@@ -1,4 +1,6 @@
 import site
+import widgets/toasts
+import ./bill_view { Bill }
 import ./level { Level }
 import ./round_view { RoundScreen }
 import ./session
@@ -17,8 +19,11 @@ view Page() {
           level={Level.all[session.game.current]}
           on.move={session.play(value)}
         />
+      } else {
+        <Bill number={session.number} game={session.game} on.play_again={session.start_another()}/>
       }
     </main>
+    <toasts.ToastList/>
   </div>
 }
 

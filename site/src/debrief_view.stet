@@ -1,6 +1,7 @@
 // The card beside the window once the board has lifted.
 import icons { Icon }
 import ./arrow { Arrow }
+import ./dial_parts { Legend }
 import ./evidence_view { Evidence }
 import ./level { Level }
 import ./round { Round, aim_points }
@@ -13,10 +14,7 @@ pub view Debrief(round: Round, level: Level, answer: Arrow, on.go_on) {
   <header>
     <p class="eyebrow">"{wording.window_count(level)} · {level.title}"</p>
     <h2 tabindex="-1" autofocus>"{verdict(aim_points(@miss))} {wording.miss(@miss)}."</h2>
-    <p class="legend">
-      <span class="truth">"The sheet: {wording.velocity(round.puzzle.motion)}"</span>
-      <span class="player">"You: {wording.velocity(answer)}"</span>
-    </p>
+    <Legend truth="The sheet: {wording.velocity(round.puzzle.motion)}" player="You: {wording.velocity(answer)}"/>
   </header>
   <Evidence round={round} answer={answer}/>
   <footer>

@@ -35,13 +35,21 @@ view Tick(degrees: Int) {
 pub type Owner = player | truth
 
 // An arrow from the middle of the dial. It's drawn pointing up, and then turned.
-pub view ArrowMark(tip: Vector, owner: Owner) {
-  live length = Point.of(tip).length()
-  live head = min(@length, 9.0)
-
+pub view ArrowMark(tip: Vector, owner: Owner, weight: F64 = 1.0) {
   <path
     class="arrow {owner.name}"
     transform="rotate({Point.of(tip).bearing()})"
-    d="M 0 {-@length} l {@head * 0.5} {@head} H 1.3 V 0 H -1.3 V {@head - @length} H {@head * -0.5} Z"
+    stroke-width={0.8 * weight}
+    d={upward_arrow(Point.of(tip).length(), weight)}
   />
+}
+
+fn upward_arrow(length: F64, weight: F64) -> Text {
+  (head, shaft) = (min(length, 9.0 * weight), 1.3 * weight)
+  "M 0 {-length} l {head / 2.0} {head} H {shaft} V 0 H {-shaft} V {head - length} H {-head / 2.0} Z"
+}
+
+// Says which arrow is whose.
+pub view Legend(truth: Str, player: Str) {
+  <p class="legend"><span class="truth">{truth}</span><span class="player">{player}</span></p>
 }

@@ -24,3 +24,8 @@ pub fn play(move: Move) {
   (game_number, seen) = (@number, @moves.size)
   @saved.change(it => it.record(game_number, move, seen))
 }
+
+// Goes to a game that hasn't been started here, if it can find one.
+pub fn start_another() {
+  router.push("?game={@saved.value.first_unplayed(1 + Random.below(dealer.game_count))}")
+}

@@ -1,0 +1,48 @@
+// The reckoning at the end of a game.
+import fields
+import ./blame
+import ./dealer { GameNumber }
+import ./game { Game, best_total }
+import ./level { Level }
+import ./round { Round, aim_points }
+import ./sheet
+import ./wording
+
+pub data Line { window: Text, misled_by: Text, miss: Int, aim: Int, slots: Int, points: Int }
+pub Line is fields.Fields
+
+// There's a line for each window that has been answered.
+pub fn lines(game: Game) -> List<Line> {
+  Level.all.filter_map(level => line(game.rounds[Int(level)], level))
+}
+
+fn line(round: Round, level: Level) -> Line? {
+  answer = try round.answer
+  miss = round.miss(answer)
+  Line {
+    window: level.title,
+    misled_by: blame.culprit(round, answer).map(place => "Slot {sheet.letter(place)}") else "None",
+    miss,
+    aim: aim_points(miss),
+    slots: -round.bought.size,
+    points: round.points(),
+  }
+}
+
+pub table rank(total: Int) -> Str {
+  45..=50 => "Master barber"
+  38..=44 => "First chair"
+  30..=37 => "Journeyman"
+  20..=29 => "Apprentice"
+  else    => "Floor sweeper"
+}
+
+// This is for a friend, so it gives away no directions.
+pub fn summary(number: GameNumber, game: Game, link: Str) -> Text {
+  points = game.rounds.map(round => wording.signed(round.points())).join(" · ")
+  "💈 Behind the Barber’s Window, game {number}\n"
+    + "{points} = {wording.signed(game.total())} of {best_total}, {rank(game.total())}\n{link}"
+}
+
+expect [50, 45, 44, 30, 29, -34].map(rank)
+  == ["Master barber", "Master barber", "First chair", "Journeyman", "Apprentice", "Floor sweeper"]

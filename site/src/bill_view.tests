@@ -1,0 +1,57 @@
+// Game 1's sheets slide at (32, -57), (-37, 51), (36, 67), (51, -4) and (40, -32).
+import test_tabs { BrowserTab, css }
+import ./page_helpers { answer, arrow_tip, buy, open_game, text_of }
+
+with test_tabs
+
+fn play_through() -> BrowserTab {
+  tab = open_game()
+  buy(tab, "A")
+  answer(tab, 32, -57)
+  tab.click("Next window")
+  answer(tab, -25, 56)  // This is out by (12, 5), toward slot I's (-21, 57).
+  tab.click("Next window")
+  buy(tab, "A")
+  buy(tab, "B")
+  answer(tab, 60, -20)  // This is out by (24, 87), toward slot C's (70, -25).
+  tab.click("Next window")
+  answer(tab, 45, 4)  // This is out by (6, 8), toward slot A's (44, 16).
+  tab.click("Next window")
+  answer(tab, 40, -35)
+  tab.click("See your bill")
+  tab
+}
+
+test "the bill itemises a whole game, and its total is the score" {
+  tab = play_through()
+  expect tab.texts(css("tbody tr")) == [
+    "A quick trim None 0 10 −1 9",
+    "Short back and sides Slot I 13 8 0 8",
+    "The parting Slot C 90 0 −2 −2",
+    "The comb-over Slot A 10 8 0 8",
+    "The cut-throat None 3 10 0 10",
+  ]
+  expect text_of(tab, "h2") == "Journeyman" and text_of(tab, ".total") == "33 of 50 points"
+  expect text_of(tab, ".score") == "Score 33"
+  expect arrow_tip(tab, ".cameos svg:nth-child(3) .truth") == (36.0, 67.0)
+  expect arrow_tip(tab, ".cameos svg:nth-child(3) .player") == (60.0, -20.0)
+}
+
+test "the result is copied with a link to the same game" {
+  tab = play_through()
+  tab.click("Copy result")
+  lines = (tab.copied() else "").lines()
+  expect lines[..2]
+    == ["💈 Behind the Barber’s Window, game 1", "9 · 8 · −2 · 8 · 10 = 33 of 50, Journeyman"]
+  expect lines[2].starts_with("http") and lines[2].ends_with("/?game=1")
+  expect tab.is_visible("Copied, with a link to the same five windows.")
+}
+
+test "another game starts from nothing, and Back returns to the bill" {
+  tab = play_through()
+  tab.click("Play another game")
+  expect tab.address().starts_with("/?game=") and tab.address() != "/?game=1"
+  expect text_of(tab, ".eyebrow") == "Window 1 of 5" and text_of(tab, ".score") == "Score 0"
+  tab.back()
+  expect text_of(tab, ".total") == "33 of 50 points"
+}
