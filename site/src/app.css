@@ -17,6 +17,16 @@ h1 {
 .game-name, .score { margin: 0; color: #c5cbd8; white-space: nowrap }
 .score strong { color: var(--cloth); font: 700 1.5em var(--font-heading); font-variant-numeric: lining-nums }
 
+.how { border: 1px solid #56627a; background: none; color: var(--cloth); box-shadow: none }
+.how:hover { background: #ffffff1a }
+.how:focus-visible { outline: 2px solid var(--brass) }
+
+@media (width < 44rem) {
+  .sign { padding-block: 0.35rem 0.45rem }
+  .game-name, .how span { display: none }
+  .sign .pole { width: 14px; height: 36px; border-block-width: 4px }
+}
+
 /* The pole's stripes really move sideways. */
 .pole {
   flex: none;

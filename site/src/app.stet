@@ -1,6 +1,8 @@
+import icons { Icon }
 import site
 import widgets/toasts
 import ./bill_view { Bill }
+import ./help_view { Help }
 import ./level { Level }
 import ./round_view { RoundScreen }
 import ./session
@@ -28,6 +30,8 @@ view Page() {
 }
 
 view Sign() {
+  var shows_help = false
+
   <header class="sign">
     <div class="pole" aria-hidden="true"></div>
     <h1>"Behind the Barber’s Window"</h1>
@@ -35,5 +39,9 @@ view Sign() {
       if session.number == session.todays_number { "Today’s game" } else { "Game {session.number}" }
     </p>
     <p class="score">"Score " <strong>{signed(session.game.total())}</strong></p>
+    <button class="how" aria-label="How it works" on.click={@shows_help = true}>
+      <Icon name={icons.circle_question_mark}/><span>"How it works"</span>
+    </button>
   </header>
+  if @shows_help { <Help on.close={@shows_help = false}/> }
 }

@@ -1,0 +1,70 @@
+// The explanation, with a demonstration of the illusion.
+import widgets/dialog
+import ./narrowing { tolerance_percent }
+import ./round { best_aim, miss_per_point }
+
+pub view Help(on.close) {
+  <dialog.Dialog class="help" aria-labelledby="help-title" on.close={on.close()}>
+    <h2 id="help-title" tabindex="-1" autofocus>"Why the slots disagree"</h2>
+    <p>
+      "A stripe that slides along its own length looks as if it’s standing still. So a slot only "
+      "shows how fast the stripes move " <em>"across"</em> " themselves, and your eye makes up the "
+      "rest from the slot’s shape. That’s why a barber’s pole seems to climb."
+    </p>
+    <Demonstration/>
+    <h3>"How to see through it"</h3>
+    <p>
+      "Each slot allows a whole band of motions, and two different stripe angles cross at just one. "
+      "The sheet runs closer to the stripes that crawl, and squarer to the stripes that race. "
+      "The diagram’s bands allow for an eye that’s out by {tolerance_percent}%."
+    </p>
+    <h3>"Scoring"</h3>
+    <p>
+      "An arrow earns {best_aim} points, less one for each full {miss_per_point} mm/s between its tip "
+      "and the true one’s, down to none. Each extra slot then costs one point. "
+      "The board is 600 mm wide, whatever your screen says."
+    </p>
+    <p>
+      "On the dial, the arrow keys move the tip, Shift makes their steps finer, and Enter lifts the board."
+    </p>
+    <footer><button class="primary" on.click={on.close()}>"Back to the window"</button></footer>
+  </dialog.Dialog>
+}
+
+// One ribbon slides to the right, behind an upright slot, a round one and a level one.
+view Demonstration() {
+  var has_board = true
+
+  <figure>
+    <svg
+      viewBox="0 0 480 170"
+      role="img"
+      aria-label="One striped ribbon seems to move in three directions, through three slots"
+    >
+      <g class="ribbon">
+        <path class="stripes" d="M 0 -400 V 400" transform="translate(240 85) rotate(45)"/>
+        <path class="hem" d="M -60 0 H 480 M -60 170 H 480"/>
+        <path class="studs" d="M -60 7 H 480 M -60 163 H 480"/>
+      </g>
+      <g class="cover" class.gone={not @has_board}>
+        <path class="wood" fill-rule="evenodd" d="M 0 0 H 480 V 170 H 0 Z {slots}"/>
+        <text x="70" y="156">"Up?"</text>
+        <text x="210" y="156">"Slantwise?"</text>
+        <text x="380" y="156">"Sideways?"</text>
+      </g>
+      <path class="rims" d={slots}/>
+    </svg>
+    <figcaption>
+      <span>
+        if @has_board { "Three slots, one ribbon." } else { "It only ever slides to the right." }
+      </span>
+      <button class="small" on.click={@has_board = not @has_board}>
+        if @has_board { "Take the board away" } else { "Put the board back" }
+      </button>
+    </figcaption>
+  </figure>
+}
+
+const slots = "M 54 38 a 16 16 0 0 1 32 0 v 82 a 16 16 0 0 1 -32 0 Z "
+  + "M 160 79 a 50 50 0 0 1 100 0 a 50 50 0 0 1 -100 0 Z "
+  + "M 330 63 h 100 a 16 16 0 0 1 0 32 h -100 a 16 16 0 0 1 0 -32 Z"
