@@ -46,10 +46,27 @@
 .steps li { margin: 0 }
 .steps li::marker { color: var(--red); font-weight: 700 }
 
-/* Where it's narrow, the button comes straight after the dial, so that both fit under the window. */
-@media (width < 68rem) {
-  .paper { grid-template: "header" "figure" "footer" "notes" 1fr / minmax(0, 1fr) }
-  .paper > figure { justify-self: center; width: min(100%, 21rem) }
-  .paper > footer { padding-top: 0; border: 0 }
-  .paper > .notes { align-self: start; padding-top: 0.6rem }
+@media (width < 62rem) {
+  .paper { grid-template: "header" "figure" "notes" 1fr "footer" / minmax(0, 1fr) }
+  .paper > figure { justify-self: center; width: min(100%, 24rem) }
+  .paper.aiming { grid-template: "header" "figure" "footer" "notes" 1fr / minmax(0, 1fr) }
+  .paper.aiming > footer { padding-top: 0; border: 0 }
+}
+
+/* On a phone, the dial and its button have to fit under the window, so that it stays in sight. */
+@media (width < 44rem) {
+  .paper.aiming {
+    grid-template: "figure eyebrow" "figure title" 1fr "figure footer" "hint hint" "notes notes" / minmax(0, 1.9fr) minmax(0, 1fr);
+    gap: 0.2rem 0.5rem;
+  }
+
+  .paper.aiming > header { display: contents }
+  .paper.aiming .eyebrow { grid-area: eyebrow; font-size: 0.68rem; letter-spacing: 0.04em }
+  .paper.aiming h2 { grid-area: title }
+  .paper.aiming .hint { grid-area: hint; margin-block: 0.5rem }
+  .paper.aiming > footer { flex-direction: column; align-items: stretch; gap: 0.4rem }
+  .paper.aiming > footer .primary { padding-inline: 0.3rem; font-size: 0.95rem }
+  .paper.aiming > footer svg { display: none }
+  .paper.aiming :is(.stake, .reading) { font-size: 0.85rem }
+  .paper.aiming .stake strong { display: block }
 }

@@ -26,7 +26,8 @@ pub view Aiming(round: Round, level: Level, edit aim: Arrow, on.lift) {
     <ol class="steps">
       <li>"Drag an arrow for its direction. A longer arrow is faster."</li>
       <li>
-        "Lights drift over the board as your arrow says. Could a sheet that moved like them explain every slot?"
+        "Lights then drift over the board to match it. "
+        "Would a sheet that moved like them explain every slot?"
       </li>
       <li>"In doubt? Open another slot, for one point."</li>
     </ol>

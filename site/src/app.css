@@ -1,4 +1,5 @@
-.sign, main { max-width: 84rem; margin-inline: auto; padding-inline: clamp(10px, 2.5vw, 32px) }
+/* The width follows the height, so that a whole round fits on a laptop's screen. */
+.sign, main { max-width: clamp(62rem, (100dvh - 160px) * 2.2, 100rem); margin-inline: auto; padding-inline: clamp(10px, 2.5vw, 32px) }
 main { padding-bottom: 1.5rem }
 
 .sign { display: flex; align-items: center; gap: clamp(0.6rem, 1.5vw, 1.1rem); padding-block: 0.9rem 1.1rem }

@@ -11,7 +11,7 @@ import ./wording { signed }
 const config = site.Config { base: "./" }
 
 view Page() {
-  <div class="shop light">
+  <div id="top" class="shop light">
     <Sign/>
     <main>
       if session.game.rounds.get(session.game.current) is some(round) {

@@ -1,8 +1,42 @@
-import test_tabs { css }
-import ./page_helpers { open_game }
+import test_tabs { BrowserTab, css }
+import ./page_helpers { answer, open_game }
 
 with test_tabs
 
-test "the page has its sign" {
-  expect open_game().texts(css("h1")) == ["Behind the Barber’s Window"]
+fn is_in_sight(tab: BrowserTab, target: Str, height: Int) -> Bool {
+  box = tab.bounding_box(target)
+  box.y >= 0.0 and box.y + box.height <= F64(height)
+}
+
+test "the window, the dial and the button are in sight together, in every round" {
+  set_time_limit(120s)
+
+  (width, height) = each((390, 780), (1366, 680))
+  tab = open_game()
+  tab.set_frame_rate(4)
+  tab.resize(width, height)
+  for _ in 0..5 {
+    for target in [css(".glass"), css("#dial"), "Lift the board"] {
+      expect is_in_sight(tab, target, height)
+    }
+
+    expect not tab.overflows_horizontally(css("html"))
+    answer(tab, 5, 0)
+    expect not tab.overflows_horizontally(css("html"))
+    tab.click(css("footer button"))
+  }
+
+  expect tab.is_visible("Floor sweeper") and not tab.overflows_horizontally(css("html"))
+  expect not tab.overflows_horizontally(css(".items"))
+}
+
+test "nothing that a person presses makes the page panic" {
+  set_time_limit(120s)
+
+  tab = open_game()
+  tab.set_frame_rate(4)
+  tab.run_random_steps(25)
+  tab.visit("/?game=2")
+  answer(tab, 5, 0)
+  tab.run_random_steps(25)
 }

@@ -11,7 +11,7 @@
   color: var(--soot);
 
   /* The bottom edge is torn, like a receipt's. */
-  mask: conic-gradient(from -45deg at bottom, transparent 90deg, #000 0) 50% / 20px 100%;
+  mask: conic-gradient(from -45deg at bottom, #000 90deg, transparent 0) 50% / 20px 100%;
 }
 
 header { text-align: center }
@@ -24,7 +24,13 @@ h2 { margin: 0; outline: none; font: 700 clamp(1.8rem, 5vw, 2.5rem)/1.2 var(--fo
 .cameos svg { width: 100%; fill: var(--soot) }
 .disc { fill: white; stroke: var(--rule); stroke-width: 3 }
 
-.items { width: 100% }
+.items { width: 100%; --border: var(--rule) }
+.items :global(:is(th, td)) { background: var(--paper) }
+
+/* A phone only has room for the sum. */
+@media (width < 34rem) {
+  .items :global(:is(th, td):is(:nth-child(2), :nth-child(3))) { display: none }
+}
 
 footer { display: flex; flex-wrap: wrap; justify-content: center; gap: 0.7rem; margin-top: 0.3rem }
 footer button { min-height: 2.75rem; padding-inline: 1.1rem; font-size: 1rem }

@@ -14,7 +14,10 @@ pub view Debrief(round: Round, level: Level, answer: Arrow, on.go_on) {
   <header>
     <p class="eyebrow">"{wording.window_count(level)} · {level.title}"</p>
     <h2 tabindex="-1" autofocus>"{verdict(aim_points(@miss))} {wording.miss(@miss)}."</h2>
-    <Legend truth="The sheet: {wording.velocity(round.puzzle.motion)}" player="You: {wording.velocity(answer)}"/>
+    <Legend
+      truth="The sheet: {wording.velocity(round.puzzle.motion)}"
+      player="You: {wording.velocity(answer)}"
+    />
   </header>
   <Evidence round={round} answer={answer}/>
   <footer>

@@ -6,7 +6,7 @@ svg:focus-visible { outline: 2px solid var(--red) }
 .hub { fill: var(--soot) }
 .handle { fill: var(--lamp); fill-opacity: 0.3; stroke: #b98a1b; stroke-width: 0.6 }
 .handle.waiting { fill-opacity: 0.8; animation: beckon 1s ease-in-out infinite alternate }
-.prompt { fill: var(--soot); font: italic 12px var(--font-heading); text-anchor: middle }
+.prompt { fill: var(--soot); font: italic 13px var(--font-heading); text-anchor: middle }
 
 @keyframes beckon { to { scale: 1.4; fill-opacity: 0.35 } }
 

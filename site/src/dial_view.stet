@@ -52,7 +52,8 @@ pub view Dial(edit aim: Arrow) {
     <DialFace/>
     <circle class="handle" class.waiting={@aim == Vector {}} cx={@aim.x} cy={@aim.y} r="9"/>
     if @aim == Vector {} {
-      <text class="prompt" y="-24">"Drag out an arrow"</text>
+      <text class="prompt" y="-26">"Which way, and how fast?"</text>
+      <text class="prompt" y="34">"Drag out an arrow"</text>
     } else {
       <ArrowMark tip={@aim} owner={:player}/>
     }

@@ -11,7 +11,20 @@ figcaption { min-height: 2.7em; color: var(--pencil); font-size: 0.87rem; line-h
 
 .blame strong { display: block; color: color-mix(in srgb, var(--ink, var(--soot)) 85%, black); font-size: 0.95rem }
 
-.notes h3 { font-size: 1.05rem }
+#narrowing { font-size: 1.05rem }
+
+/* This is the key to the diagram's white patch. */
+#narrowing::after {
+  content: "";
+  display: inline-block;
+  width: 0.65em;
+  height: 0.65em;
+  margin-left: 0.55em;
+  border: 1px solid var(--pencil);
+  background: white;
+  rotate: 45deg;
+}
+
 ol { margin: 0.3rem 0 0; padding: 0; list-style: none }
 li { margin: 0 }
 

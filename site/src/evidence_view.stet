@@ -62,7 +62,7 @@ fn caption(round: Round, latest: Place?) -> Text {
   place = latest
     else return "Before you look through a slot, any arrow on the dial could be the true one."
   "Slot {letter(place)} suggested {wording.velocity(round.puzzle.suggestion(place))}, "
-    + "but any arrow that ends in its band would look much the same."
+    + "but it fits any arrow that ends in its band."
 }
 
 view StepName(place: Place?) {
@@ -86,7 +86,7 @@ view Blame(round: Round, answer: Arrow, culprit: Place?) {
       if answer == round.puzzle.motion {
         " You saw through every one of them."
       } else {
-        " You strayed, but not toward anything that they suggested."
+        " Your arrow is no nearer to any of their suggestions than the truth is."
       }
     </p>
   }

@@ -65,7 +65,7 @@ test "the slot that misled the player most is named, and marked on the diagram" 
 test "no slot is blamed for an exact answer, or for one that strays away from them all" {
   (x, y, excuse) = each(
     (32, -57, "You saw through every one of them."),
-    (52, -72, "You strayed, but not toward anything that they suggested."),
+    (52, -72, "Your arrow is no nearer to any of their suggestions than the truth is."),
   )
   tab = open_game()
   answer(tab, x, y)

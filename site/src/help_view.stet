@@ -14,15 +14,15 @@ pub view Help(on.close) {
     <Demonstration/>
     <h3>"How to see through it"</h3>
     <p>
-      "Each slot allows a whole band of motions, and two different stripe angles cross at just one. "
-      "The sheet runs closer to the stripes that crawl, and squarer to the stripes that race. "
-      "The diagram’s bands allow for an eye that’s out by {tolerance_percent}%."
+      "Each slot allows a whole line of motions, and the lines of two stripe angles cross at just one. "
+      "The sheet slides nearly along the stripes that crawl, and squarely across those that race. "
+      "The diagram widens each line to a band, for an eye that’s out by {tolerance_percent}%."
     </p>
     <h3>"Scoring"</h3>
     <p>
       "An arrow earns {best_aim} points, less one for each full {miss_per_point} mm/s between its tip "
       "and the true one’s, down to none. Each extra slot then costs one point. "
-      "The board is 600 mm wide, whatever your screen says."
+      "Speeds take the board to be 600 mm wide."
     </p>
     <p>
       "On the dial, the arrow keys move the tip, Shift makes their steps finer, and Enter lifts the board."

@@ -13,7 +13,7 @@ pub table Level | title: Str             | opening_size: Int | shape: Shape | is
 
 pub table hint(level: Level) -> Str {
   :trim       => "Three slots, three stories, and only one sheet behind them all."
-  :sides      => "A round slot always makes the sheet look slower than it is."
+  :sides      => "A round slot can make the sheet look slower than it is, but never faster."
   :parting    => "Long slots steer the eye. Watch how fast the stripes cross, not where they run."
   :comb_over  => "Careful: the truth doesn't have to lie between the two."
   :cut_throat => "These two have agreed on their alibi. Another witness may be worth a point."

@@ -5,5 +5,5 @@
 }
 
 @media (width < 44rem) {
-  .round { grid-template-columns: minmax(0, 1fr) }
+  .round { grid-template-columns: minmax(0, 26rem); justify-content: center }
 }

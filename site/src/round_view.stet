@@ -12,11 +12,17 @@ import ./window_view { ShopWindow }
 pub view RoundScreen(round: Round, level: Level, on.move: Move) {
   var aim: Arrow = Vector {}
 
+  // On a phone, the button for this is well below the window.
+  fn go_on() {
+    Window.scroll_to("top")
+    on.move(:go_on)
+  }
+
   <div class="round">
     <ShopWindow round={round} aim={round.answer else @aim} on.buy={on.move(:buy(value))}/>
-    <section class="paper">
+    <section class="paper" class.aiming={not round.is_over()}>
       if round.answer is some(answer) {
-        <Debrief round={round} level={level} answer={answer} on.go_on={on.move(:go_on)}/>
+        <Debrief round={round} level={level} answer={answer} on.go_on={go_on()}/>
       } else {
         <Aiming round={round} level={level} aim={edit @aim} on.lift={on.move(:answer(@aim))}/>
       }
