@@ -5,7 +5,7 @@
 //   G     20°                     64.5     (-29, -79)
 //   C     340°                    42.6     (-62, -23)
 import test_tabs { css, wait }
-import ./page_helpers { answer, buy, numbers_in, open_game, shift_of, text_of }
+import ./page_helpers { answer, buy, number_in, numbers_in, open_game, shift_of, text_of }
 import ./point { Point }
 
 with test_tabs
@@ -33,10 +33,23 @@ test "each slot is drawn as a band along its stripes, with its suggestion" {
     expect numbers_in(tab, ".suggestion.ink-{place}", "d") == [0.0, 0.0, x, y]
     expect shift_of(tab, "figure .tag.ink-{place}") == Point { x, y }
   }
+}
 
-  // A band reaches 15% of its slot's speed to either side.
-  expect numbers_in(tab, ".band.ink-5 rect", "y")[0].is_near(-6.21, 0.02)
-  expect numbers_in(tab, ".band.ink-5 rect", "height")[0].is_near(12.42, 0.02)
+test "a band reaches 15% of its slot's speed to either side, and all beyond it is ruled out" {
+  tab = open_game()
+  answer(tab, 5, 0)
+  tab.click("After slot F 2,264")
+  expect number_in(tab, ".band rect", "y").is_near(-6.21, 0.02)
+  expect number_in(tab, ".band rect", "height").is_near(12.42, 0.02)
+
+  edges = numbers_in(tab, ".edges", "d")
+  expect edges[1].is_near(-6.21, 0.02) and edges[4].is_near(6.21, 0.02)
+  expect number_in(tab, ".blackout :first-child", "y").is_near(-206.21, 0.02)
+  expect number_in(tab, ".blackout :first-child", "height") == 200.0
+  expect number_in(tab, ".blackout :last-child", "y").is_near(6.21, 0.02)
+  for part in [".edges", ".blackout"] {
+    expect numbers_in(tab, part, "transform") == numbers_in(tab, ".band", "transform")
+  }
 }
 
 test "the slots appear one by one, until the player picks a step" {

@@ -52,3 +52,7 @@ fn press_for(tab: BrowserTab, distance: Int, key: Str) {
 }
 
 pub fn text_of(tab: BrowserTab, selector: Str) -> Text { tab.texts(css(selector)).join(" | ") }
+
+pub fn number_in(tab: BrowserTab, selector: Str, attribute: Str) -> F64 {
+  numbers_in(tab, selector, attribute)[0]
+}

@@ -1,7 +1,7 @@
 // These tests work from what's drawn, since no claim covers a view.
 import test_tabs { BrowserTab, css, wait }
 import ./dealer
-import ./page_helpers { answer, buy, numbers_in, open_game, shift_of }
+import ./page_helpers { answer, buy, number_in, numbers_in, open_game, shift_of }
 import ./point { Point, polar }
 
 with test_tabs
@@ -53,6 +53,35 @@ test "each slot is cut along the direction that it suggests" {
     error = outline.front - outline.back - polar(F64(slot.heading()), length)
     expect error.x.hypot(error.y) < 0.1
   }
+}
+
+test "each slot has its own patch behind it, striped from corner to corner" {
+  tab = open_game()
+  for place, slot in dealer.deal(1, :trim).slots {
+    patch = ".sheet > :last-child .patch.ink-{place}"
+    outline = read_outline(tab, place)
+    middle = Point { x: number_in(tab, patch, "x"), y: number_in(tab, patch, "y") } + 100.0
+    expect ((outline.front + outline.back) / 2.0 - middle).length() < 0.1
+    expect numbers_in(tab, "{patch} .stripes", "transform") == [100.0, 100.0, F64(slot.across)]
+
+    // A patch's corners are 142 from its middle.
+    expect number_in(tab, "{patch} .stripes", "stroke-width") / 2.0 >= 142.0
+    expect numbers_in(tab, "{patch} .stripes", "d")[1..].all(end => end.abs() >= 142.0)
+  }
+}
+
+test "a price lies on its slot, and opens the shutter that's there" {
+  tab = open_game()
+  rim = tab.bounding_box(css(".slot.ink-7 .rim"))
+  price = tab.bounding_box("Open slot H for 1 point")
+  expect (price.x + price.width / 2.0).is_near(rim.x + rim.width / 2.0, 1.0)
+  expect (price.y + price.height / 2.0).is_near(rim.y + rim.height / 2.0, 1.0)
+
+  // Slot H's centre is at (300, 500), and a shutter is 150 wide.
+  shutter = css(".shutter.open[x='225'][y='425']")
+  expect tab.count(shutter) == 0
+  buy(tab, "H")
+  expect tab.count(shutter) == 1
 }
 
 test "no seam is drawn behind a slot" {
