@@ -2,6 +2,7 @@
 import widgets/dialog
 import ./narrowing { tolerance_percent }
 import ./round { best_aim, miss_per_point }
+import ./sheet { board_size }
 
 pub view Help(on.close) {
   <dialog.Dialog class="help" aria-labelledby="help-title" on.close={on.close()}>
@@ -14,18 +15,19 @@ pub view Help(on.close) {
     <Demonstration/>
     <h3>"How to see through it"</h3>
     <p>
-      "Each slot allows a whole line of motions, and the lines of two stripe angles cross at just one. "
-      "The sheet slides nearly along the stripes that crawl, and squarely across those that race. "
-      "The diagram widens each line to a band, for an eye that’s out by {tolerance_percent}%."
+      "Each slot allows a whole line of motions, and the lines of two stripe angles cross at just "
+      "one. The sheet slides nearly along the stripes that crawl, and squarely across those that "
+      "race. The diagram widens each line to a band, for an eye that’s out by {tolerance_percent}%."
     </p>
     <h3>"Scoring"</h3>
     <p>
-      "An arrow earns {best_aim} points, less one for each full {miss_per_point} mm/s between its tip "
-      "and the true one’s, down to none. Each extra slot then costs one point. "
-      "Speeds take the board to be 600 mm wide."
+      "An arrow earns {best_aim} points, less one for each full {miss_per_point} mm/s that it’s "
+      "out, measured from its tip to the true one’s. It can’t earn less than none, but each extra "
+      "slot then costs one point. Speeds take the board to be {board_size} mm wide."
     </p>
     <p>
-      "On the dial, the arrow keys move the tip, Shift makes their steps finer, and Enter lifts the board."
+      "On the dial, the arrow keys move the tip, Shift makes their steps finer, and Enter lifts "
+      "the board."
     </p>
     <footer><button class="primary" on.click={on.close()}>"Back to the window"</button></footer>
   </dialog.Dialog>
