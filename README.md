@@ -17,7 +17,7 @@ It's written in Stet, whose pages are experimental, and has only been tried in C
 
 ## The rules, and how they're checked
 
-The proofs are about the rules' code. No claim covers a view, so all that's drawn is only tested, by page tests that read the SVG and the figures back.
+The proofs are about the rules' code, and don't rule out a panic. No claim covers a view, so all that's drawn is only tested, by page tests that read the SVG and the figures back.
 
 **There's one true motion.**
 - Proved: in every puzzle, two of the opening slots have stripes at least 40° apart, and no other arrow on the dial would move the opening slots' stripes exactly as the true one does. All nine patches have different stripe angles, and no two slots suggest directions less than 20° apart.

@@ -28,21 +28,29 @@ h1 {
   .sign .pole { width: 14px; height: 36px; border-block-width: 4px }
 }
 
-/* The pole's stripes really move sideways. */
 .pole {
+  position: relative;
   flex: none;
+  overflow: hidden;
   width: 18px;
   height: 50px;
   border-block: 6px solid var(--brass);
   border-radius: 7px;
-  background:
-    linear-gradient(90deg, #0005, #fff3 40%, #0006) 0 0 / 100% 100%,
-    repeating-linear-gradient(45deg, var(--red) 0 12.5%, var(--cloth) 0 25%, #2160b8 0 37.5%, var(--cloth) 0 50%) 0 0 / 28px 28px;
+}
+
+.pole::before, .pole::after { content: ""; position: absolute; inset: 0 }
+.pole::after { background: linear-gradient(90deg, #0005, #fff3 40%, #0006) }
+
+/* The pole's stripes really move sideways. */
+.pole::before {
+  left: -28px;
+  background: repeating-linear-gradient(45deg, var(--red) 0 12.5%, var(--cloth) 0 25%, #2160b8 0 37.5%, var(--cloth) 0 50%);
+  background-size: 28px 28px;
   animation: spin 2.4s linear infinite;
 }
 
-@keyframes spin { to { background-position: 0 0, 28px 0 } }
+@keyframes spin { to { transform: translateX(28px) } }
 
 @media (prefers-reduced-motion: reduce) {
-  .pole { animation: none }
+  .pole::before { animation: none }
 }

@@ -8,7 +8,7 @@ svg:focus-visible { outline: 2px solid var(--red) }
 .handle.waiting { fill-opacity: 0.8; animation: beckon 1s ease-in-out infinite alternate }
 .prompt { fill: var(--soot); font: italic 13px var(--font-heading); text-anchor: middle }
 
-@keyframes beckon { to { scale: 1.4; fill-opacity: 0.35 } }
+@keyframes beckon { to { scale: 1.4; opacity: 0.45 } }
 
 @media (prefers-reduced-motion: reduce) {
   .handle.waiting { animation: none }
