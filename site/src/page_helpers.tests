@@ -2,9 +2,9 @@
 import test_tabs { BrowserTab, css, open_tab, wait }
 import ./point { Point, polar }
 
-// Game 1, at ten frames a second.
-pub fn open_game() -> BrowserTab {
-  tab = open_tab("/?game=1")
+// Game 1 unless another is given, at ten frames a second.
+pub fn open_game(number: Int = 1) -> BrowserTab {
+  tab = open_tab("/?game={number}")
   tab.set_frame_rate(10)
   tab
 }

@@ -51,3 +51,24 @@ test "a double click buys one slot, and doesn't skip the verdict" {
   wait(1.5s)
   expect tab.is_enabled("Next window") and text_of(tab, ".score") == "Score 9"
 }
+
+test "game 7's board lifts on the whole sheet, and comes down again with the same slots open" {
+  tab = open_game(number: 7)
+  buy(tab, "E")
+  expect text_of(tab, ".score") == "Score −1"
+
+  answer(tab, 30, -40)
+  expect text_of(tab, "h2") == "Razor sharp! 4 mm/s out." and text_of(tab, ".score") == "Score 9"
+  expect text_of(tab, ".legend span") == "The sheet: 48 mm/s at 42° | You: 50 mm/s at 37°"
+  expect tab.name_of(css(".glass > svg")) == "The whole sheet slides at 48 mm/s at 42°"
+
+  tab.click("Lower the board and look again")
+  wait(1.5s)
+  expect tab.name_of(css(".glass > svg")) == "Stripes slide behind slots B, C, E, F"
+  lights = tab.attribute(css("#lights"), "patternTransform")
+  wait(500ms)
+  expect tab.attribute(css("#lights"), "patternTransform") != lights
+
+  tab.click("Next window")
+  expect text_of(tab, ".slot.open") == "E | H"
+}

@@ -1,0 +1,128 @@
+// Drives the built site in Chromium, for tests that need the screen's pixels.
+// A page test can save a picture, but can't read one.
+import { spawn } from "node:child_process"
+import { once } from "node:events"
+import { mkdir, mkdtemp, readFile, rm, writeFile } from "node:fs/promises"
+import { createServer } from "node:http"
+import { tmpdir } from "node:os"
+import { extname, join } from "node:path"
+
+const types = { ".html": "text/html", ".js": "text/javascript", ".svg": "image/svg+xml" }
+
+async function serveSite() {
+  const server = createServer(async (request, response) => {
+    const path = new URL(request.url, "http://site").pathname.replace(/\/$/, "/index.html")
+    const body = await readFile(join(process.env.SITE, path)).catch(() => null)
+    response.writeHead(body ? 200 : 404, { "content-type": types[extname(path)] ?? "text/plain" })
+    response.end(body)
+  })
+  await once(server.listen(0, "127.0.0.1"), "listening")
+  return server
+}
+
+// Speaks the DevTools protocol, whose messages each end with a zero byte.
+function connect(chromium) {
+  const waiting = new Map()
+  let lastId = 0, unread = ""
+  chromium.stdio[4].setEncoding("utf8").on("data", chunk => {
+    const messages = (unread + chunk).split("\0")
+    unread = messages.pop()
+    for (const reply of messages.map(JSON.parse)) waiting.get(reply.id ?? reply.method)?.(reply)
+  })
+
+  const next = key => new Promise(resolve => waiting.set(key, resolve))
+  async function send(method, params, sessionId) {
+    chromium.stdio[3].write(JSON.stringify({ id: ++lastId, method, params, sessionId }) + "\0")
+    const { result, error } = await next(lastId)
+    if (error) throw new Error(`${method}: ${error.message}`)
+    return result
+  }
+
+  return { send, next }
+}
+
+// The zoom is the browser's own setting, which lays the page out again and doesn't just magnify it.
+async function newProfile(zoom) {
+  const profile = await mkdtemp(join(tmpdir(), "barber-"))
+  const settings = { partition: { default_zoom_level: { x: Math.log(zoom) / Math.log(1.2) } } }
+  await mkdir(join(profile, "Default"))
+  await writeFile(join(profile, "Default", "Preferences"), JSON.stringify(settings))
+  return profile
+}
+
+// Calls `work` with a tab that has nothing saved. A `zoom` of 1 is 100%.
+export async function withTab(zoom, work) {
+  const server = await serveSite()
+  const profile = await newProfile(zoom)
+  const chromium = spawn(process.env.CHROME_PATH ?? process.env.CHROME ?? "chromium", [
+    "--headless", "--hide-scrollbars", "--disable-background-networking",
+    "--remote-debugging-pipe", `--user-data-dir=${profile}`,
+    ...(process.getuid?.() === 0 ? ["--no-sandbox"] : []),  // Its sandbox doesn't run as root.
+  ], { stdio: ["ignore", "ignore", "ignore", "pipe", "pipe"], timeout: 300_000 })
+  const closed = once(chromium, "close")
+  const browser = connect(chromium)
+
+  try {
+    const address = `http://127.0.0.1:${server.address().port}`
+    await Promise.race([
+      openTab(browser, address).then(work),
+      closed.then(() => { throw new Error("Chromium stopped") }),
+    ])
+  } finally {
+    chromium.kill()
+    await closed
+    server.close()
+    await rm(profile, { recursive: true, maxRetries: 5 })
+  }
+}
+
+async function openTab(browser, address) {
+  const { targetId } = await browser.send("Target.createTarget", { url: "about:blank" })
+  const { sessionId } = await browser.send("Target.attachToTarget", { targetId, flatten: true })
+  const send = (method, params) => browser.send(method, params, sessionId)
+  const source = await readFile(new URL("in_page.js", import.meta.url), "utf8")
+  await send("Page.enable")
+  await send("Page.addScriptToEvaluateOnNewDocument", { source })
+
+  // Calls one of the functions in in_page.js.
+  async function call(name, ...values) {
+    const expression = `probe.${name}(...${JSON.stringify(values)})`
+    const { result, exceptionDetails } =
+      await send("Runtime.evaluate", { expression, awaitPromise: true, returnByValue: true })
+    if (exceptionDetails) throw new Error(exceptionDetails.exception.description)
+    return result.value
+  }
+
+  return {
+    call,
+
+    async visit(path) {
+      const loaded = browser.next("Page.loadEventFired")
+      await send("Page.navigate", { url: address + path })
+      await loaded
+      await call("start")
+    },
+
+    // In the screen's pixels, whatever the zoom.
+    async resize(width, height) {
+      const metrics = { width, height, deviceScaleFactor: 1, mobile: false }
+      await send("Emulation.setDeviceMetricsOverride", metrics)
+    },
+
+    // Takes a picture after each step, and names the places in an element where they differ at
+    // all. If the element is taller than the screen, it does that for each screenful.
+    async changes(selector, steps) {
+      const places = []
+      for (let screenful = 0, hasMore = true; hasMore; screenful++) {
+        hasMore = await call("scrollTo", selector, screenful)
+        const pictures = []
+        for (const step of steps) {
+          await step()
+          pictures.push((await send("Page.captureScreenshot", { optimizeForSpeed: true })).data)
+        }
+        places.push(...await call("changes", selector, pictures))
+      }
+      return [...new Set(places)].sort().join(" ")
+    },
+  }
+}

@@ -1,0 +1,103 @@
+// This runs in the page, before the game does.
+{
+  // The game's frames go on coming, but its clock only moves in `wait`.
+  let now = 0
+  const realFrame = requestAnimationFrame.bind(window)
+  const nextFrame = () => new Promise(realFrame)
+  window.requestAnimationFrame = callback => realFrame(() => callback(now))
+
+  const all = selector => [...document.querySelectorAll(selector)]
+
+  async function until(find) {
+    while (!find()) await nextFrame()
+    return find()
+  }
+
+  // Lets the page draw, and skips to the end of any fade or shutter that's under way.
+  async function settle() {
+    await nextFrame()
+    await nextFrame()
+    for (const animation of document.getAnimations()) {
+      if (animation.effect.getTiming().iterations === Infinity) animation.pause()
+      else animation.finish()
+    }
+  }
+
+  function newCanvas(width, height) {
+    return new OffscreenCanvas(width, height).getContext("2d", { willReadFrequently: true })
+  }
+
+  // An element's box in the screen's pixels, with one to spare on each side.
+  function areaOf(selector) {
+    const box = all(selector)[0].getBoundingClientRect()
+    const [left, top] = [box.left, box.top].map(at => Math.floor(at * devicePixelRatio) - 1)
+    const [right, bottom] = [box.right, box.bottom].map(at => Math.ceil(at * devicePixelRatio) + 1)
+    return [left, top, right - left, bottom - top]
+  }
+
+  async function pixelsOf(picture, [left, top, width, height]) {
+    const bytes = Uint8Array.from(atob(picture), letter => letter.charCodeAt(0))
+    const canvas = newCanvas(width, height)
+    canvas.drawImage(await createImageBitmap(new Blob([bytes])), -left, -top)
+    return new Uint32Array(canvas.getImageData(0, 0, width, height).data.buffer)
+  }
+
+  // The pixels of a slot, and those within one of its outline, which the browser may smooth.
+  function maskOf(rim, [left, top, width, height]) {
+    const canvas = newCanvas(width, height), outline = new Path2D()
+    const toScreen = new DOMMatrix().translate(-left, -top).scale(devicePixelRatio)
+    outline.addPath(new Path2D(rim.getAttribute("d")), toScreen.multiply(rim.getScreenCTM()))
+    canvas.lineWidth = 2
+    canvas.fill(outline)
+    canvas.stroke(outline)
+    return new Uint32Array(canvas.getImageData(0, 0, width, height).data.buffer)
+  }
+
+  window.probe = {
+    async start() {
+      await until(() => all(".glass")[0])
+      await settle()
+    },
+
+    async wait(ms) {
+      for (const end = now + ms; now < end; await settle()) now = Math.min(now + 250, end)
+    },
+
+    async click(label) {
+      const isIt = button => !button.disabled && (button.ariaLabel ?? button.textContent) === label
+      const button = await until(() => all("button").find(isIt))
+      button.click()
+      await settle()
+    },
+
+    async pressOnDial(key, times) {
+      for (let i = 0; i < times; i++) {
+        all("#dial")[0].dispatchEvent(new KeyboardEvent("keydown", { key, bubbles: true }))
+      }
+      await settle()
+    },
+
+    // Scrolls this many screenfuls past an element's top, and says whether there's more below.
+    async scrollTo(selector, screenfuls) {
+      all(selector)[0].scrollIntoView({ behavior: "instant" })
+      scrollBy({ top: screenfuls * innerHeight, behavior: "instant" })
+      await settle()
+      return all(selector)[0].getBoundingClientRect().bottom > innerHeight
+    },
+
+    // Names the places in an element where any of the pictures differs at all from the first:
+    // slots by their letters, and then "elsewhere".
+    async changes(selector, pictures) {
+      const area = areaOf(selector)
+      const slots = all(`${selector} .rim`)
+        .map(rim => [rim.closest(".slot").textContent, maskOf(rim, area)])
+      const [first, ...others] = await Promise.all(pictures.map(one => pixelsOf(one, area)))
+      const places = new Set()
+      first.forEach((color, at) => {
+        if (others.every(other => other[at] === color)) return
+        places.add(slots.find(([, mask]) => mask[at])?.[0] ?? "elsewhere")
+      })
+      return [...places]
+    },
+  }
+}
