@@ -11,14 +11,14 @@ function watchForTwoSeconds(tab) {
 const screens = [[1024, 768], [412, 850], [1536, 730], [844, 390], [1366, 768], [390, 780]]
 
 for (const [width, height] of screens) {
-  test(`only the open slots change at ${width} by ${height}`, () => withTab(1, async tab => {
+  test(`only the open slots change at ${width} by ${height}`, () => withTab({}, async tab => {
     await tab.resize(width, height)
     await tab.visit("/?game=7")
     equal(await watchForTwoSeconds(tab), "B C F")
   }))
 }
 
-test("only the open slots change after buying one, and in the next window", () => withTab(1, async tab => {
+test("only the open slots change after buying one, and in the next window", () => withTab({}, async tab => {
   await tab.resize(412, 850)
   await tab.visit("/?game=7")
   await tab.call("click", "Open slot E for 1 point")

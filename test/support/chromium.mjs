@@ -51,12 +51,12 @@ async function newProfile(zoom) {
 }
 
 // Calls `work` with a tab that has nothing saved. A `zoom` of 1 is 100%.
-export async function withTab(zoom, work) {
+export async function withTab({ zoom = 1, flags = [] }, work) {
   const server = await serveSite()
   const profile = await newProfile(zoom)
   const chromium = spawn(process.env.CHROME_PATH ?? process.env.CHROME ?? "chromium", [
     "--headless", "--hide-scrollbars", "--disable-background-networking",
-    "--remote-debugging-pipe", `--user-data-dir=${profile}`,
+    "--remote-debugging-pipe", `--user-data-dir=${profile}`, "--force-device-scale-factor=1", ...flags,
     ...(process.getuid?.() === 0 ? ["--no-sandbox"] : []),  // Its sandbox doesn't run as root.
   ], { stdio: ["ignore", "ignore", "ignore", "pipe", "pipe"], timeout: 300_000 })
   const closed = once(chromium, "close")
@@ -65,7 +65,7 @@ export async function withTab(zoom, work) {
   try {
     const address = `http://127.0.0.1:${server.address().port}`
     await Promise.race([
-      openTab(browser, address).then(work),
+      openTab(browser, address, zoom).then(work),
       closed.then(() => { throw new Error("Chromium stopped") }),
     ])
   } finally {
@@ -76,7 +76,7 @@ export async function withTab(zoom, work) {
   }
 }
 
-async function openTab(browser, address) {
+async function openTab(browser, address, zoom) {
   const { targetId } = await browser.send("Target.createTarget", { url: "about:blank" })
   const { sessionId } = await browser.send("Target.attachToTarget", { targetId, flatten: true })
   const send = (method, params) => browser.send(method, params, sessionId)
@@ -100,7 +100,7 @@ async function openTab(browser, address) {
       const loaded = browser.next("Page.loadEventFired")
       await send("Page.navigate", { url: address + path })
       await loaded
-      await call("start")
+      await call("start", zoom)
     },
 
     // In the screen's pixels, whatever the zoom.

@@ -7,6 +7,8 @@
   window.requestAnimationFrame = callback => realFrame(() => callback(now))
 
   const all = selector => [...document.querySelectorAll(selector)]
+  const labelOf = element => element.ariaLabel ?? element.textContent
+  const dye = document.createElement("style")
 
   async function until(find) {
     while (!find()) await nextFrame()
@@ -54,17 +56,20 @@
   }
 
   window.probe = {
-    async start() {
+    async start(zoom) {
       await until(() => all(".glass")[0])
       await settle()
+      if (Math.abs(devicePixelRatio - zoom) > 0.001) throw new Error("the zoom wasn't set")
     },
+
+    labels: selector => all(selector).map(labelOf),
 
     async wait(ms) {
       for (const end = now + ms; now < end; await settle()) now = Math.min(now + 250, end)
     },
 
     async click(label) {
-      const isIt = button => !button.disabled && (button.ariaLabel ?? button.textContent) === label
+      const isIt = button => !button.disabled && labelOf(button) === label
       const button = await until(() => all("button").find(isIt))
       button.click()
       await settle()
@@ -77,6 +82,13 @@
       await settle()
     },
 
+    // Paints all that's in an element one color.
+    async dye(selector, color) {
+      dye.textContent = `${selector} * { fill: ${color} !important; stroke: ${color} !important }`
+      document.head.append(dye)
+      await settle()
+    },
+
     // Scrolls this many screenfuls past an element's top, and says whether there's more below.
     async scrollTo(selector, screenfuls) {
       all(selector)[0].scrollIntoView({ behavior: "instant" })
@@ -86,11 +98,11 @@
     },
 
     // Names the places in an element where any of the pictures differs at all from the first:
-    // slots by their letters, and then "elsewhere".
+    // a slot by its letter, the help's as "slots", and anything else as "elsewhere".
     async changes(selector, pictures) {
       const area = areaOf(selector)
-      const slots = all(`${selector} .rim`)
-        .map(rim => [rim.closest(".slot").textContent, maskOf(rim, area)])
+      const slots = all(`${selector} :is(.rim, .rims)`)
+        .map(rim => [rim.closest(".slot")?.textContent ?? "slots", maskOf(rim, area)])
       const [first, ...others] = await Promise.all(pictures.map(one => pixelsOf(one, area)))
       const places = new Set()
       first.forEach((color, at) => {
