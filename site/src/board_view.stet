@@ -32,6 +32,17 @@ pub view Board(round: Round, is_down: Bool, drift: Point?) {
   }
 }
 
+// While the board is down, what's behind it is drawn only in the open slots. Covering the rest
+// isn't enough, since the board's edge may fall partway across one of the screen's pixels.
+pub view BehindBoard(round: Round, is_down: Bool, children: view()) {
+  live openings = round.open_places().map(place => outline(round.puzzle.slots[place], place))
+
+  <clipPath id="openings"><path d={@openings.join(" ")}/></clipPath>
+  <g clip-path={if is_down { "url(#openings)" } else { "none" }}>
+    children()
+  </g>
+}
+
 // A strip with semicircular ends, which lies along the slot's heading.
 fn outline(slot: Slot, place: Place) -> Text {
   radius = F64(sheet.slot_width(slot.shape())) / 2.0

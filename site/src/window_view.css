@@ -6,8 +6,12 @@
   box-shadow: inset 0 0 0 1px #a56f43, 0 18px 40px #0007;
 }
 
-.glass { position: relative; outline: 2px solid #24130a }
+/* The background fills any part of a pixel that's left between the board and the outline. */
+.glass { position: relative; outline: 2px solid #24130a; background: #24130a }
 .glass > svg { display: block; width: 100% }
+
+/* On a layer of its own, the board isn't painted again, a shade differently, as the sheet moves. */
+.board { will-change: opacity }
 
 .price {
   position: absolute;

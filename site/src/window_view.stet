@@ -1,7 +1,7 @@
 // The shop window, where the sheet slides behind the board.
 import icons { Icon }
 import ./arrow { Arrow }
-import ./board_view { Board }
+import ./board_view { BehindBoard, Board }
 import ./point { Point }
 import ./round { Round }
 import ./sheet { Place, board_size, place_count }
@@ -48,11 +48,13 @@ pub view ShopWindow(round: Round, aim: Arrow, on.buy: Place) {
         role="img"
         aria-label={description(round, @stage.is_board_down())}
       >
-        <Sheet
-          puzzle={round.puzzle}
-          offset={@stage.offset()}
-          has_tags={not @stage.is_board_down()}
-        />
+        <BehindBoard round={round} is_down={@stage.is_board_down()}>
+          <Sheet
+            puzzle={round.puzzle}
+            offset={@stage.offset()}
+            has_tags={not @stage.is_board_down()}
+          />
+        </BehindBoard>
         <g class="board" transform="translate(0 {-board_height(@stage.lifted_ms)})">
           <Board round={round} is_down={@stage.is_board_down()} drift={@lights}/>
         </g>

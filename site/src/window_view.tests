@@ -134,6 +134,38 @@ test "the shutters are closed whenever the board is off its rest" {
   }
 }
 
+// The outlines that the sheet is cropped to, or none if all of it is drawn.
+fn sheet_crop(tab: BrowserTab) -> List<Text>? {
+  if tab.count(css("[clip-path='url(#openings)'] .sheet")) == 0 { return none }
+  outlines_in(tab, "#openings path").sorted()
+}
+
+fn outlines_in(tab: BrowserTab, selector: Str) -> List<Text> {
+  path = tab.attribute(css(selector), "d") else panic("{selector} has no path")
+  path.split('Z').list().filter(part => not part.is_blank()).map(part => Text(part.trim()))
+}
+
+fn rims_of(tab: BrowserTab, places: [Place]) -> List<Text> {
+  places.flat_map(place => outlines_in(tab, ".slot.ink-{place} .rim")).sorted()
+}
+
+test "the sheet is drawn only in the open slots while the board is down, and whole otherwise" {
+  tab = open_game()
+  expect sheet_crop(tab) == rims_of(tab, [2, 5, 6])
+  buy(tab, "B")
+  open_rims = rims_of(tab, [1, 2, 5, 6])
+  always(
+    () => sheet_crop(tab) == if shift_of(tab, ".board").y == 0.0 { some(open_rims) } else { none },
+    () => {
+      answer(tab, 5, 0)
+      expect sheet_crop(tab) is none
+      tab.click("Lower the board and look again")
+      wait(1.5s)
+      expect sheet_crop(tab) == open_rims
+    },
+  )
+}
+
 test "in the open, the sheet slides at its true velocity" {
   tab = open_game()
   answer(tab, 5, 0)
