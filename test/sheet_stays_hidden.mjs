@@ -58,6 +58,10 @@ async function playAWindow(tab, zoom) {
 
   await tab.call("click", "How it works")
   await look("in the help", "dialog figure svg", ".ribbon", "slots")
+  await tab.call("click", "Take the board away")
+  await look("with the help's board away", "dialog figure svg", ".ribbon", "elsewhere slots")
+  await tab.call("click", "Put the board back")
+  await look("with the help's board back", "dialog figure svg", ".ribbon", "slots")
 
   deepEqual(faults, [])
 }

@@ -17,6 +17,10 @@ svg { display: block; width: 100%; border-radius: 6px; background: var(--cloth) 
 .hem { stroke: #33261f; stroke-width: 28 }
 .studs { stroke: var(--brass); stroke-width: 7; stroke-linecap: round; stroke-dasharray: 0 30 }
 
+/* Once the board has faded in, the ribbon is drawn only in its slots, so none shows round its edge. */
+.behind { clip-path: url(#help-slots); transition: clip-path 0s 0.6s allow-discrete }
+.behind.bare { clip-path: none; transition: none }
+
 .cover { transition: opacity 0.6s }
 .cover.gone { opacity: 0 }
 .wood { fill: #1a3f39 }

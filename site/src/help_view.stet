@@ -43,10 +43,13 @@ view Demonstration() {
       role="img"
       aria-label="One striped ribbon seems to move in three directions, through three slots"
     >
-      <g class="ribbon">
-        <path class="stripes" d="M 0 -400 V 400" transform="translate(240 85) rotate(45)"/>
-        <path class="hem" d="M -60 0 H 480 M -60 170 H 480"/>
-        <path class="studs" d="M -60 7 H 510 M -60 163 H 510"/>
+      <clipPath id="help-slots"><path d={slots}/></clipPath>
+      <g class="behind" class.bare={not @has_board}>
+        <g class="ribbon">
+          <path class="stripes" d="M 0 -400 V 400" transform="translate(240 85) rotate(45)"/>
+          <path class="hem" d="M -60 0 H 480 M -60 170 H 480"/>
+          <path class="studs" d="M -60 7 H 510 M -60 163 H 510"/>
+        </g>
       </g>
       <g class="cover" class.gone={not @has_board}>
         <path class="wood" fill-rule="evenodd" d="M 0 0 H 480 V 170 H 0 Z {slots}"/>
