@@ -10,14 +10,15 @@ A game is five windows. Each day has its own, and `?game=123` opens any of 9,999
 
 It's written in Stet, whose pages are experimental, and has only been tried in Chromium. It needs Node 22.15 or later.
 
-    stet run --watch    # serves it at http://127.0.0.1:8080
-    stet prove          # proves the claims
-    stet test           # runs the tests, some of them in Chromium
-    stet release        # writes the site to site/dist
+    stet run --watch      # serves it at http://127.0.0.1:8080
+    stet prove            # proves the claims
+    stet test             # runs the tests, some of them in Chromium
+    stet test --scripts   # also runs those in test/, which compare Chromium's pixels
+    stet release          # writes the site to site/dist
 
 ## The rules, and how they're checked
 
-The proofs are about the rules' code, and don't rule out a panic. No claim covers a view, so all that's drawn is only tested, by page tests that read the SVG and the figures back.
+The proofs are about the rules' code, and don't rule out a panic. No claim covers a view, so all that's drawn is only tested, by page tests that read the SVG and the figures back, and by scripts that compare pictures of the page.
 
 **There's one true motion.**
 - Proved: in every puzzle, two of the opening slots have stripes at least 40° apart, and no other arrow on the dial would move the opening slots' stripes exactly as the true one does. All nine patches have different stripe angles, and no two slots suggest directions less than 20° apart.
@@ -26,6 +27,11 @@ The proofs are about the rules' code, and don't rule out a panic. No claim cover
 **No patch edge or stripe end shows through a slot.** The sheet slides one short stroke and snaps back, and each patch's stripe width is chosen so that the snap can't be seen.
 - Proved: whenever the board is down, for any motion and at any time, every slot lies over its own patch and clear of the seams.
 - Only tested: that the snap is invisible, that the stripes fill their patches, and that the shutters are closed whenever the board is moving or up.
+
+**While the board is down, the sheet can be seen only through the open slots,** on any screen and at any zoom. The sheet is cropped to those slots, so none of it is there to show round the board's edge. The same goes for the ribbon in the help. None of this is proved.
+- A page test reads the crop back on every frame of a lift and a lowering. It's exactly the open slots while the board is down, and there's none otherwise.
+- test/sheet_stays_hidden.mjs dyes the sheet black and then white, and no pixel may differ at all, except in an open slot or within a pixel of its outline. It tries random games, purchases and screen sizes, at seven zooms from 25% to 500%, before the answer and with the board lowered again. Set `SEED` to try others.
+- test/only_stripes_move.mjs watches game 7 for two seconds on six screens. With no arrow drawn, only the open slots may change.
 
 **Each extra slot costs exactly one point.** So a window's score can be negative.
 - Proved: opening a slot takes exactly one point off that window, whatever the answer. Asking for one that's already open, or asking after the answer, changes nothing. A window that has been answered never changes.
@@ -45,7 +51,7 @@ The proofs are about the rules' code, and don't rule out a panic. No claim cover
 
 ## The code
 
-It's all in site/src. A file's tests and styles are beside it.
+It's all in site/src. A file's tests and styles are beside it. The scripts in test/ are in JavaScript, since a page test can't read the screen's pixels. They find Chromium by `CHROME_PATH`, or as `chromium` on the PATH.
 
 | Files | What they have |
 |-|-|
