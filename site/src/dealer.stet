@@ -46,7 +46,8 @@ fn propose(edit rng: Rng, level: Level) -> Puzzle? {
   Puzzle.of(motion, slots, opening.filter_map(slot => Place.of(try slots.find(slot))))
 }
 
-fn component(edit rng: Rng) -> Int { rng.between(-sheet.fastest, sheet.fastest) }
+// Stet promises that `below` gives the same numbers in later releases, but not that `between` does.
+fn component(edit rng: Rng) -> Int { rng.below(2 * sheet.fastest + 1) - sheet.fastest }
 
 // A slot is legible if its stripes move at a third of the sheet's speed or more, which also keeps
 // them wide enough to see, and if the motion that it suggests fits on the dial.
