@@ -13,12 +13,19 @@ pub const best_total: Int = round_count * round.best_aim
 pub type Move = buy(place: Place) | answer(arrow: Arrow) | go_on
 pub Move is Json
 
-// The rounds before `current` are finished. Once all five are, the game is over.
+// The rounds before `current` are finished, and those after it are untouched. Once all five are
+// finished, the game is over.
 pub type Game { pub readonly rounds: List<Round>, pub readonly current: Int = 0 }
   claim @rounds.size == round_count and 0 <= @current <= round_count
   claim every i in 0..@current { @rounds[i].is_over() }
+  claim every i in @current + 1..round_count { @rounds[i].is_untouched() }
 
 pub fn Game.new(number: GameNumber) -> Game {
+  claim result.current == 0 and result.total() == 0
+  claim every i, round in result.rounds {
+    round.is_untouched() and round.puzzle == dealer.deal(number, Level.all[i])
+  }
+
   Game { rounds: List.filled_by(round_count, i => Round(dealer.deal(number, Level.all[i]))) }
 }
 
@@ -30,8 +37,21 @@ pub fn replay(number: GameNumber, moves: [Move]) -> Game {
 
 // A move that isn't allowed does nothing.
 pub fn Game.play(edit self, move: Move) {
-  // What has been answered is never changed.
+  claim if is_allowed(old self, move) {
+    is_carried_out(move, (old @rounds)[old @current], @rounds[old @current])
+      and @current == old @current + (if move is :go_on { 1 } else { 0 })
+      and @total() == old @total() + worth(move, (old @rounds)[old @current])
+  } else {
+    identical(self, old self)
+  }
+
+  // No puzzle is swapped, and nothing changes in a round that's answered or not yet reached.
+  claim every i, before in old @rounds { identical(@rounds[i].puzzle, before.puzzle) }
   claim every i, before in old @rounds { not before.is_over() or identical(@rounds[i], before) }
+  claim every i, before in old @rounds { i == old @current or identical(@rounds[i], before) }
+
+  // Nobody gets a slot for nothing, or loses a point without getting one.
+  claim open_count(self) - open_count(old self) == max(old @total() - @total(), 0)
 
   if @current == round_count { return }
   match move {
@@ -42,4 +62,39 @@ pub fn Game.play(edit self, move: Move) {
 }
 
 // The points so far. A slot is paid for as soon as it's opened.
-pub fn Game.total(self) -> Int { @rounds.sum(round => round.points()) }
+pub fn Game.total(self) -> Int {
+  claim result == @rounds.sum(round => round.earned() - round.bought.size)
+  claim result <= best_total
+
+  @rounds.sum(round => round.points())
+}
+
+spec fn is_allowed(game: Game, move: Move) -> Bool {
+  round = game.rounds.get(game.current) else return false
+  match move {
+    :buy(place) => round.answer is none and not round.open_places().has(place)
+    :answer(_) => round.answer is none
+    :go_on => round.answer is not none
+  }
+}
+
+spec fn is_carried_out(move: Move, was: Round, now: Round) -> Bool {
+  match move {
+    :buy(place) => now.open_places() == was.open_places() + [place] and now.answer is none
+    :answer(arrow) => now.open_places() == was.open_places() and now.answer == arrow
+    :go_on => identical(now, was)
+  }
+}
+
+// What an allowed move adds to the score.
+spec fn worth(move: Move, window: Round) -> Int {
+  match move {
+    :buy(_) => -1
+    :answer(arrow) => round.aim_points(window.miss(arrow))
+    :go_on => 0
+  }
+}
+
+spec fn open_count(game: Game) -> Int {
+  game.rounds.sum(round => round.puzzle.opening.size + round.bought.size)
+}

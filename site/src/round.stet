@@ -25,10 +25,14 @@ pub fn Round.new(take puzzle: Puzzle) -> Round { Round { puzzle } }
 pub fn Round.open_places(self) -> List<Place> { @puzzle.opening + @bought }
 
 pub fn Round.is_open(self, place: Place) -> Bool {
+  claim result == @open_places().has(place)
+
   @puzzle.opening.has(place) or @bought.has(place)
 }
 
 pub fn Round.is_over(self) -> Bool { @answer is not none }
+
+pub spec fn Round.is_untouched(self) -> Bool { @bought.is_empty() and @answer is none }
 
 // Opens one more slot, unless it's open already or the answer has been given.
 pub fn Round.buy(edit self, place: Place) {
@@ -55,6 +59,11 @@ pub fn aim_points(miss: Int) -> Int {
   claim (result == best_aim) == (miss < miss_per_point)
 
   max(best_aim - miss / miss_per_point, 0)
+}
+
+// What the arrow has earned, before the slots are paid for.
+pub spec fn Round.earned(self) -> Int {
+  if @answer is some(arrow) { aim_points(@miss(arrow)) } else { 0 }
 }
 
 // This can fall below zero. If it stopped there, some slots would be free.
