@@ -10,6 +10,9 @@ import ./wording { signed }
 
 const config = site.Config { base: "./" }
 
+// Nothing but a move changes what's saved.
+claim never uses Storage.set except [session.play]
+
 view Page() {
   <div id="top" class="shop light">
     <Sign/>

@@ -4,6 +4,11 @@ import ./dealer { GameNumber, game_count }
 import ./game { Move }
 
 pub type Diary { games: Map<GameNumber, List<Move>> = Map() }
+  // No move is ever taken back, so a slot can't be refunded or an answer given again.
+  claim every method {
+    every number: GameNumber { @moves_of(number).starts_with(old @moves_of(number)) }
+  }
+
 pub Diary is Json
 
 pub fn Diary.new() -> Diary { Diary {} }
@@ -13,6 +18,10 @@ pub fn Diary.moves_of(self, number: GameNumber) -> List<Move> { @games.get(numbe
 // `seen` is how many of the game's moves the player had seen. If another tab has made more, this
 // one may have been meant for an earlier window, so it's dropped.
 pub fn Diary.record(edit self, number: GameNumber, move: Move, seen: Int) {
+  spec before = old @moves_of(number)
+  claim @moves_of(number) == if before.size == seen { before + [move] } else { before }
+  claim every other: GameNumber { other == number or @moves_of(other) == old @moves_of(other) }
+
   edit moves = @games.get_or_insert(number, [])
   if moves.size == seen { moves.push(move) }
 }

@@ -30,8 +30,24 @@ pub fn Game.new(number: GameNumber) -> Game {
 }
 
 pub fn replay(number: GameNumber, moves: [Move]) -> Game {
+  // Every move is played, in order, however many there are.
+  claim identical(result, after_moves(number, moves))
+
   var game = Game(number)
-  for move in moves { game.play(move) }
+  for at, move in moves {
+    invariant identical(game, after_moves(number, moves[..at]))
+
+    game.play(move)
+  }
+
+  game
+}
+
+// Only claims call this.
+fn after_moves(number: GameNumber, moves: [Move]) -> Game {
+  last = moves.last() else return Game(number)
+  var game = after_moves(number, moves[..moves.size - 1])
+  game.play(last)
   game
 }
 

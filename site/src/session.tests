@@ -77,6 +77,24 @@ test "a tab that has fallen behind doesn't spend a point on a window that it has
   expect text_of(behind, ".eyebrow") == "Window 2 of 5" and text_of(behind, ".score") == "Score 10"
 }
 
+test "two tabs that buy the same slot pay for it once" {
+  (left, right) = (open_game(), open_tab("/?game=1", browser: "other"))
+  buy(left, "A")
+  right.store(:local, "diary", left.stored(:local, "diary"), is_heard: false)
+  buy(right, "A")
+  expect text_of(right, ".slot.open") == "A | C | F | G" and text_of(right, ".score") == "Score −1"
+}
+
+test "a tab that has fallen behind doesn't erase what another has spent on a different game" {
+  (ahead, behind) = (open_game(number: 7), open_tab("/?game=1", browser: "other"))
+  buy(ahead, "A")
+  behind.store(:local, "diary", ahead.stored(:local, "diary"), is_heard: false)
+  buy(behind, "A")
+  expect text_of(behind, ".score") == "Score −1"
+  behind.visit("/?game=7")
+  expect text_of(behind, ".score") == "Score −1"
+}
+
 test "a game can be played when what's saved is damaged" {
   tab = open_blank_tab()
   tab.store(:local, "diary", "\{\"games\": 7")
