@@ -13,10 +13,20 @@ pub Line is fields.Fields
 
 // There's a line for each window that has been answered.
 pub fn lines(game: Game) -> List<Line> {
+  // A finished game's bill has all five windows, in order, and adds up to its score.
+  claim if game.current == 5 {
+    result.size == 5 and every i, line in result { itemises(line, game.rounds[i], Level.all[i]) }
+  }
+
+  claim if game.current == 5 { result.map(line => line.points).sum() == game.total() }
+
   Level.all.filter_map(level => line(game.rounds[Int(level)], level))
 }
 
 fn line(round: Round, level: Level) -> Line? {
+  claim (result is none) == (round.answer is none)
+  claim if result is some(line) { itemises(line, round, level) }
+
   answer = try round.answer
   miss = round.miss(answer)
   Line {
@@ -27,6 +37,15 @@ fn line(round: Round, level: Level) -> Line? {
     slots: -round.bought.size,
     points: round.points(),
   }
+}
+
+spec fn itemises(line: Line, round: Round, level: Level) -> Bool {
+  answer = round.answer else return false
+  line.window == level.title
+    and line.miss == round.miss(answer)
+    and line.aim == round.earned()
+    and line.slots == -round.bought.size
+    and line.points == line.aim + line.slots
 }
 
 pub table rank(total: Int) -> Str {

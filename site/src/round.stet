@@ -2,6 +2,7 @@
 import ./arrow { Arrow }
 import ./puzzle { Puzzle }
 import ./sheet { Place }
+import ./vector
 
 pub const best_aim = 10
 
@@ -51,12 +52,18 @@ pub fn Round.give_answer(edit self, arrow: Arrow) {
   if not @is_over() { @answer = arrow }
 }
 
-pub fn Round.miss(self, arrow: Arrow) -> Int { arrow.distance_to(@puzzle.motion) }
+pub fn Round.miss(self, arrow: Arrow) -> Int {
+  claim vector.is_rounded_length(result, arrow.x - @puzzle.motion.x, arrow.y - @puzzle.motion.y)
+  claim (result == 0) == (arrow == @puzzle.motion)
+
+  arrow.distance_to(@puzzle.motion)
+}
 
 pub fn aim_points(miss: Int) -> Int {
   require miss >= 0
   claim 0 <= result <= best_aim
   claim (result == best_aim) == (miss < miss_per_point)
+  claim if miss >= 50 { result == 0 } else { 5 * (10 - result) <= miss < 5 * (11 - result) }
 
   max(best_aim - miss / miss_per_point, 0)
 }

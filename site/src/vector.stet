@@ -13,9 +13,19 @@ pub fn Vector.dot(self, other: Vector) -> Int { @x * other.x + @y * other.y }
 pub fn Vector.cross(self, other: Vector) -> Int { @x * other.y - @y * other.x }
 
 // The length, to the nearest whole number.
-pub fn Vector.length(self) -> Int { ((4 * @dot(self)).isqrt() + 1) / 2 }
+pub fn Vector.length(self) -> Int {
+  claim is_rounded_length(result, @x, @y)
+
+  ((4 * @dot(self)).isqrt() + 1) / 2
+}
 
 pub fn Vector.distance_to(self, other: Vector) -> Int { @minus(other).length() }
+
+// Whether the length of (x, y) is within a half of `length`. Both are doubled, and then squared.
+pub spec fn is_rounded_length(length: Int, x: Int, y: Int) -> Bool {
+  (low, high) = (max(2 * length - 1, 0), 2 * length + 1)
+  length >= 0 and low * low <= 4 * (x * x + y * y) < high * high
+}
 
 expect Vector { x: -30, y: 40 }.length() == 50
 expect Vector { x: 1, y: 1 }.length() == 1 and Vector { x: 2, y: 2 }.length() == 3
