@@ -12,14 +12,29 @@ pub fn pull(suggestion: Vector, truth: Vector, answer: Vector) -> Int {
   claim (result > 0) == (squared_gap(suggestion, answer) < squared_gap(suggestion, truth))
   claim if answer == suggestion and answer != truth { result == 100 }
 
+  // The part of the gap that's left is `rest` percent, rounded down.
+  spec rest = 100 - result
+  claim if result > 0 {
+    rest * rest * squared_gap(suggestion, truth)
+      <= 10_000 * squared_gap(suggestion, answer)
+      < (rest + 1) * (rest + 1) * squared_gap(suggestion, truth)
+  }
+
   (left, whole) = (squared_gap(suggestion, answer), squared_gap(suggestion, truth))
   if left >= whole { return 0 }
   100 - (10_000 * left / whole).isqrt()
 }
 
-fn squared_gap(a: Vector, b: Vector) -> Int { a.minus(b).dot(a.minus(b)) }
+fn squared_gap(a: Vector, b: Vector) -> Int {
+  claim result == (a.x - b.x) * (a.x - b.x) + (a.y - b.y) * (a.y - b.y)
+
+  a.minus(b).dot(a.minus(b))
+}
 
 pub fn pull_of(round: Round, place: Place, answer: Arrow) -> Int {
+  spec truth = round.puzzle.motion
+  claim result == pull(round.puzzle.slots[place].suggestion(truth), truth, answer)
+
   pull(round.puzzle.suggestion(place), round.puzzle.motion, answer)
 }
 

@@ -13,22 +13,34 @@ pub type Puzzle {
   pub readonly slots: List<Slot>,
   pub readonly opening: List<Place>,
 }
-  claim @slots.size == place_count
-  claim any a in @opening {
-    any b in @opening { are_clearly_different(@slots[a], @slots[b]) }
-  }
-  claim every b in 0..place_count {
-    every a in 0..b { disagree(@slots[a], @slots[b]) }
-  }
+  claim is_fair(@slots, @opening)
+
+spec fn is_fair(slots: [Slot], opening: [Place]) -> Bool {
+  slots.size == place_count
+    and any a in opening {
+      any b in opening { are_clearly_different(slots[a], slots[b]) }
+    }
+    and every b in 0..place_count {
+      every a in 0..b { disagree(slots[a], slots[b]) }
+    }
+}
 
 // Each slot has a stripe angle of its own, and suggests a direction of its own.
 pub fn disagree(a: Slot, b: Slot) -> Bool {
+  spec turn = (a.across + a.lean - b.across - b.lean).floor_mod(360)
+  claim result == (a.across % 180 != b.across % 180 and 20 <= turn <= 340)
+
   angle.between_lines(a.across, b.across) > 0
     and angle.between_directions(a.heading(), b.heading()) >= least_disagreement
 }
 
 // This is the only way to make a puzzle. It returns none for one that would break a rule.
 pub fn Puzzle.of(motion: Motion, slots: [Slot], opening: [Place]) -> Puzzle? {
+  claim (result is not none) == is_fair(slots, opening)
+  claim if result is some(made) {
+    made.motion == motion and made.slots == slots and made.opening == opening
+  }
+
   if slots.size != place_count { return none }
   if not opening.any(a => opening.any(b => are_clearly_different(slots[a], slots[b]))) {
     return none

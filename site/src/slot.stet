@@ -27,16 +27,29 @@ pub fn Slot.reading(self, motion: Vector) -> Int { angle.unit(@across).dot(motio
 
 // The motion that the slot suggests: the one along its heading that gives the same reading.
 pub fn Slot.suggestion(self, motion: Vector) -> Vector {
+  // It's off that heading and that reading only by its rounding, which is under 0.71 mm/s.
+  spec along = angle.unit((@across + @lean).floor_mod(360))
+  spec square = angle.unit(@across)
+  claim (along.x * result.y - along.y * result.x).abs() < 710
+  claim (square.x * (result.x - motion.x) + square.y * (result.y - motion.y)).abs() < 710
+
   heading = angle.unit(@heading())
   (wanted, given) = (@reading(motion), @reading(heading))
-  Vector { x: nearest(heading.x * wanted, given), y: nearest(heading.y * wanted, given) }
+  tip = Vector { x: nearest(heading.x * wanted, given), y: nearest(heading.y * wanted, given) }
+  proof heading_advances(self)
+  proof rounding_is_slight(tip, heading, angle.unit(@across), wanted, given)
+  tip
 }
 
 fn nearest(numerator: Int, denominator: Int) -> Int {
+  claim if denominator > 0 { 2 * (result * denominator - numerator).abs() <= denominator }
+
   (2 * numerator + denominator).floor_div(2 * denominator)
 }
 
 pub fn are_clearly_different(a: Slot, b: Slot) -> Bool {
+  claim result == (40 <= (a.across - b.across).floor_mod(180) <= 140)
+
   angle.between_lines(a.across, b.across) >= clear_difference
 }
 
@@ -45,4 +58,30 @@ pub proof fn two_slots_fix_the_motion(a: Slot, b: Slot, motion: Vector, other: V
   require are_clearly_different(a, b)
   require a.reading(motion) == a.reading(other) and b.reading(motion) == b.reading(other)
   claim motion == other
+}
+
+proof fn heading_advances(slot: Slot) { claim slot.reading(angle.unit(slot.heading())) > 0 }
+
+// `x` and `y` are what rounding added to the tip, times `given`.
+proof fn rounding_is_slight(tip: Vector, heading: Vector, across: Vector, wanted: Int, given: Int) {
+  (x, y) = (tip.x * given - heading.x * wanted, tip.y * given - heading.y * wanted)
+
+  require given == across.x * heading.x + across.y * heading.y and given > 0
+  require 2 * x.abs() <= given and 2 * y.abs() <= given
+
+  claim 2 * (heading.x * tip.y - heading.y * tip.x).abs() <= heading.x.abs() + heading.y.abs()
+  claim 2 * (across.x * tip.x + across.y * tip.y - wanted).abs() <= across.x.abs() + across.y.abs()
+
+  mix_of_halves(heading.x * tip.y - heading.y * tip.x, heading.x, y, -heading.y, x, given)
+  mix_of_halves(across.x * tip.x + across.y * tip.y - wanted, across.x, x, across.y, y, given)
+}
+
+// If x / whole and y / whole are at most a half, a mix of them is at most half of its weights.
+proof fn mix_of_halves(mix: Int, a: Int, x: Int, b: Int, y: Int, whole: Int) {
+  require whole > 0 and 2 * x.abs() <= whole and 2 * y.abs() <= whole
+  require mix * whole == a * x + b * y
+  claim 2 * mix.abs() <= a.abs() + b.abs()
+
+  prove 2 * (a * x).abs() <= a.abs() * whole
+  prove 2 * (b * y).abs() <= b.abs() * whole
 }
