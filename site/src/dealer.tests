@@ -20,7 +20,19 @@ fn check_legible(puzzle: Puzzle) {
   }
 }
 
-test "every game deals five legible windows that suit their levels" {
+// A snap takes the sheet back by one stroke. With real sines, which are what the page draws by,
+// that has to be a whole number of periods, to within a twentieth of a millimetre.
+fn check_snap(puzzle: Puzzle) {
+  seconds = F64(sheet.stroke_ms(puzzle.motion)) / 1000.0
+  for slot in puzzle.slots {
+    across = F64(slot.across).to_radians()
+    jump = (F64(puzzle.motion.x) * across.sin() - F64(puzzle.motion.y) * across.cos()) * seconds
+    period = sheet.stripe_period(slot, puzzle.motion)
+    expect jump.is_near((jump / period).round() * period, 0.05)
+  }
+}
+
+test "every game deals five legible windows that suit their levels, and hide their snaps" {
   set_time_limit(120s)
 
   level = each(Level.all)
@@ -28,6 +40,7 @@ test "every game deals five legible windows that suit their levels" {
     puzzle = deal(number, level)
     check_opening(puzzle, level)
     check_legible(puzzle)
+    check_snap(puzzle)
   }
 }
 

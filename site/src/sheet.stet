@@ -55,6 +55,7 @@ pub table slot_width(shape: Shape) -> Int {
 // How long the sheet takes to slide one stroke.
 pub fn stroke_ms(motion: Motion) -> Int {
   claim result > 0
+  claim (result + 1) * max(motion.x.abs(), motion.y.abs()) > stroke * microns_per_mm
   claim result * motion.x.abs() <= stroke * microns_per_mm
   claim result * motion.y.abs() <= stroke * microns_per_mm
 
