@@ -93,8 +93,11 @@ async function openTab(browser, address, zoom) {
     return result.value
   }
 
+  const picture = async () => (await send("Page.captureScreenshot", { optimizeForSpeed: true })).data
+
   return {
     call,
+    picture,
 
     async visit(path) {
       const loaded = browser.next("Page.loadEventFired")
@@ -118,7 +121,7 @@ async function openTab(browser, address, zoom) {
         const pictures = []
         for (const step of steps) {
           await step()
-          pictures.push((await send("Page.captureScreenshot", { optimizeForSpeed: true })).data)
+          pictures.push(await picture())
         }
         places.push(...await call("changes", selector, pictures))
       }

@@ -37,22 +37,40 @@
     return [left, top, right - left, bottom - top]
   }
 
-  async function pixelsOf(picture, [left, top, width, height]) {
-    const bytes = Uint8Array.from(atob(picture), letter => letter.charCodeAt(0))
+  function bitmapOf(picture) {
+    return createImageBitmap(new Blob([Uint8Array.from(atob(picture), letter => letter.charCodeAt(0))]))
+  }
+
+  function pixelsOf(bitmap, [left, top, width, height]) {
     const canvas = newCanvas(width, height)
-    canvas.drawImage(await createImageBitmap(new Blob([bytes])), -left, -top)
+    canvas.drawImage(bitmap, -left, -top)
     return new Uint32Array(canvas.getImageData(0, 0, width, height).data.buffer)
   }
 
-  // The pixels of a slot, and those within one of its outline, which the browser may smooth.
-  function maskOf(rim, [left, top, width, height]) {
+  // From an element's own units to the pixels of an area.
+  function toPixels(element, [left, top]) {
+    return new DOMMatrix().translate(-left, -top).scale(devicePixelRatio).multiply(element.getScreenCTM())
+  }
+
+  // The pixels of a slot. The browser may smooth those within one of its outline, so they're all
+  // put in, or else all left out.
+  function maskOf(rim, area, { hasOutline = true } = {}) {
+    const [, , width, height] = area
     const canvas = newCanvas(width, height), outline = new Path2D()
-    const toScreen = new DOMMatrix().translate(-left, -top).scale(devicePixelRatio)
-    outline.addPath(new Path2D(rim.getAttribute("d")), toScreen.multiply(rim.getScreenCTM()))
+    outline.addPath(new Path2D(rim.getAttribute("d")), toPixels(rim, area))
     canvas.lineWidth = 2
     canvas.fill(outline)
+    if (!hasOutline) canvas.globalCompositeOperation = "destination-out"
     canvas.stroke(outline)
     return new Uint32Array(canvas.getImageData(0, 0, width, height).data.buffer)
+  }
+
+  function indexesInside(rim, area) {
+    const indexes = []
+    maskOf(rim, area, { hasOutline: false }).forEach((color, at) => {
+      if (color >>> 24 === 255) indexes.push(at)
+    })
+    return indexes
   }
 
   window.probe = {
@@ -89,6 +107,38 @@
       await settle()
     },
 
+    addStyle(css) {
+      document.head.appendChild(document.createElement("style")).textContent = css
+    },
+
+    style: (selector, property) => getComputedStyle(all(selector)[0]).getPropertyValue(property),
+
+    // Sets the time of the animations that loop, which the game's clock doesn't drive.
+    async seek(ms) {
+      for (const animation of document.getAnimations()) {
+        if (animation.playState === "paused") animation.currentTime = ms
+      }
+      await settle()
+    },
+
+    // The middle of each pixel inside a rim, and a pixel's width, in the drawing's own units.
+    pointsInside(selector) {
+      const rim = all(selector)[0], area = areaOf(selector), width = area[2]
+      const toUnits = toPixels(rim, area).inverse()
+      const points = indexesInside(rim, area)
+        .map(at => toUnits.transformPoint({ x: at % width + 0.5, y: Math.floor(at / width) + 0.5 }))
+      return { points: points.map(({ x, y }) => [x, y]), pixel: toUnits.a }
+    },
+
+    // For each rim, the colors that a picture has at those same pixels, as 0xAABBGGRR.
+    async colorsInside(selectors, picture) {
+      const screen = await bitmapOf(picture)
+      return selectors.map(selector => {
+        const area = areaOf(selector), pixels = pixelsOf(screen, area)
+        return indexesInside(all(selector)[0], area).map(at => pixels[at])
+      })
+    },
+
     // Scrolls this many screenfuls past an element's top, and says whether there's more below.
     async scrollTo(selector, screenfuls) {
       all(selector)[0].scrollIntoView({ behavior: "instant" })
@@ -103,7 +153,7 @@
       const area = areaOf(selector)
       const slots = all(`${selector} :is(.rim, .rims)`)
         .map(rim => [rim.closest(".slot")?.textContent ?? "slots", maskOf(rim, area)])
-      const [first, ...others] = await Promise.all(pictures.map(one => pixelsOf(one, area)))
+      const [first, ...others] = (await Promise.all(pictures.map(bitmapOf))).map(one => pixelsOf(one, area))
       const places = new Set()
       first.forEach((color, at) => {
         if (others.every(other => other[at] === color)) return
