@@ -45,15 +45,20 @@ async function playAWindow(tab, zoom) {
   await tab.call("wait", between(0, 2000))
   await look("before the answer", ".window", ".sheet", openSlots)
 
-  // A moving board passes over the seams, so the sheet shows below it but not in any slot.
+  // A moving board passes over the seams, so the sheet shows below it but not in any slot. Fades
+  // are held, since a shutter that took any time to close would let the first seam through.
   await tab.call("pressOnDial", "ArrowUp", 8)
+  await tab.call("holdFades", true)
   await tab.call("click", "Lift the board")
   await tab.call("wait", between(100, 500))
   await look("as the board rises", ".window", ".sheet", "elsewhere")
+  await tab.call("holdFades", false)
 
   await tab.call("wait", 1000)
   await tab.call("click", "Lower the board and look again")
-  await tab.call("wait", 1250)
+  await tab.call("wait", between(600, 1000))
+  await look("as the board comes down", ".window", ".sheet", "elsewhere")
+  await tab.call("wait", 500)
   await look("lowered again", ".window", ".sheet", openSlots)
 
   await tab.call("click", "How it works")

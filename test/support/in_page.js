@@ -1,7 +1,7 @@
 // This runs in the page, before the game does.
 {
   // The game's frames go on coming, but its clock only moves in `wait`.
-  let now = 0
+  let now = 0, holdsFades = false
   const realFrame = requestAnimationFrame.bind(window)
   const nextFrame = () => new Promise(realFrame)
   window.requestAnimationFrame = callback => realFrame(() => callback(now))
@@ -15,12 +15,13 @@
     return find()
   }
 
-  // Lets the page draw, and skips to the end of any fade or shutter that's under way.
+  // Lets the page draw, and skips to the end of any fade or shutter that's under way, unless
+  // those are being held.
   async function settle() {
     await nextFrame()
     await nextFrame()
     for (const animation of document.getAnimations()) {
-      if (animation.effect.getTiming().iterations === Infinity) animation.pause()
+      if (animation.effect.getTiming().iterations === Infinity || holdsFades) animation.pause()
       else animation.finish()
     }
   }
@@ -104,6 +105,12 @@
     async dye(selector, color) {
       dye.textContent = `${selector} * { fill: ${color} !important; stroke: ${color} !important }`
       document.head.append(dye)
+      await settle()
+    },
+
+    // While this is on, a fade or a shutter that starts gets no further.
+    async holdFades(isOn) {
+      holdsFades = isOn
       await settle()
     },
 
