@@ -65,3 +65,5 @@ pub fn summary(number: GameNumber, game: Game, link: Str) -> Text {
 
 expect [50, 45, 44, 30, 29, -34].map(rank)
   == ["Master barber", "Master barber", "First chair", "Journeyman", "Apprentice", "Floor sweeper"]
+
+expect [38, 37, 20, 19].map(rank) == ["First chair", "Journeyman", "Apprentice", "Floor sweeper"]

@@ -47,6 +47,19 @@ test "the result is copied with a link to the same game" {
   expect tab.is_visible("Copied, with a link to the same five windows.")
 }
 
+test "another game is one that hasn't been started, even if only one is left" {
+  finished = play_through().stored(:local, "diary") else panic("nothing was saved")
+  var others = ""
+  for number in 2..=9999 {
+    if number != 4321 { others.add("[{number},[\{\"buy\":0\}]],") }
+  }
+
+  tab = open_game()
+  tab.store(:local, "diary", finished.replace("[[1,", "[{others}[1,"))
+  tab.click("Play another game")
+  expect tab.address() == "/?game=4321"
+}
+
 test "another game starts from nothing, and Back returns to the bill" {
   tab = play_through()
   tab.click("Play another game")

@@ -12,6 +12,19 @@ test "the demonstration's board comes away, and goes back" {
   expect tab.count(css(".cover.gone")) == 0 and tab.is_visible("Three slots, one ribbon.")
 }
 
+test "the help gives the rules' own figures" {
+  tab = open_game()
+  tab.click("How it works")
+  for words in [
+    "An arrow earns 10 points, less one for each full 5 mm/s",
+    "slot then costs one point",
+    "an eye that’s out by 15%",
+    "the board to be 600 mm wide",
+  ] {
+    expect tab.has_text(css("dialog"), words)
+  }
+}
+
 test "reading the help keeps the arrow that's half drawn" {
   tab = open_game()
   tab.press_in(css("#dial"), "right")

@@ -17,6 +17,24 @@ test "the address picks the game, and today's stands in for anything else" {
   expect text_of(tab, ".game-name") == "Game 61" and tab.attribute(css(".face"), "d") != todays
 }
 
+test "today's game goes by the player's own date, and stays past midnight" {
+  // It's just after 23:00 on 28 February in Honolulu, which is day 59.
+  tab = open_blank_tab()
+  tab.set_time_zone("Pacific/Honolulu")
+  tab.visit("/?game=59")
+  tab.set_frame_rate(1)
+  expect text_of(tab, ".game-name") == "Today’s game"
+
+  tab.visit("/")
+  buy(tab, "A")
+  tab.hide()
+  wait(2h)
+  tab.show()
+  expect text_of(tab, ".score") == "Score −1"
+  tab.reload()
+  expect text_of(tab, ".score") == "Score 0"
+}
+
 test "a reload doesn't refund a slot, or take back an answer" {
   tab = open_game()
   buy(tab, "A")
