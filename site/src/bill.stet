@@ -18,9 +18,14 @@ pub fn lines(game: Game) -> List<Line> {
     result.size == 5 and every i, line in result { itemises(line, game.rounds[i], Level.all[i]) }
   }
 
-  claim if game.current == 5 { result.map(line => line.points).sum() == game.total() }
+  claim if game.current == 5 { result.sum(line => line.points) == game.total() }
 
-  Level.all.filter_map(level => line(game.rounds[Int(level)], level))
+  items = Level.all.filter_map(level => line(game.rounds[Int(level)], level))
+  if game.current == 5 {
+    proof adds_up(items, game.rounds)
+  }
+
+  items
 }
 
 fn line(round: Round, level: Level) -> Line? {
@@ -46,6 +51,14 @@ spec fn itemises(line: Line, round: Round, level: Level) -> Bool {
     and line.aim == round.earned()
     and line.slots == -round.bought.size
     and line.points == line.aim + line.slots
+}
+
+proof fn adds_up(items: [Line], rounds: [Round]) {
+  require items.size == rounds.size
+  require every i, line in items { line.points == rounds[i].earned() - rounds[i].bought.size }
+  claim items.sum(line => line.points) == rounds.sum(round => round.earned() - round.bought.size)
+
+  if items.size > 0 { adds_up(items[1..], rounds[1..]) }
 }
 
 pub table rank(total: Int) -> Str {

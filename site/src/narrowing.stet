@@ -68,8 +68,6 @@ fn all_arrows() -> List<Arrow> {
 
   var arrows = List<Arrow>()
   for x in -top_speed..=top_speed {
-    invariant every arrow: Arrow { arrow.x >= x or arrows.has(arrow) }
-
     for y in -top_speed..=top_speed {
       invariant every arrow: Arrow {
         arrow.x > x or (arrow.x == x and arrow.y >= y) or arrows.has(arrow)

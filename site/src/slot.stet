@@ -82,6 +82,6 @@ proof fn mix_of_halves(mix: Int, a: Int, x: Int, b: Int, y: Int, whole: Int) {
   require mix * whole == a * x + b * y
   claim 2 * mix.abs() <= a.abs() + b.abs()
 
-  prove 2 * (a * x).abs() <= a.abs() * whole
-  prove 2 * (b * y).abs() <= b.abs() * whole
+  // Each part is at most half of its own weight.
+  prove 2 * (a * x).abs() <= a.abs() * whole and 2 * (b * y).abs() <= b.abs() * whole
 }
