@@ -18,40 +18,51 @@ It's written in Stet, whose pages are experimental, and has only been tried in C
 
 ## The rules, and how they're checked
 
-The proofs are about the rules' code, and don't rule out a panic. No claim covers a view, so all that's drawn is only tested, by page tests that read the SVG and the figures back, and by scripts that compare pictures of the page.
+The proofs are about the rules' code, and don't rule out a panic. They stop at the views, so all that's drawn is only tested, by page tests that read the SVG and the figures back, and by scripts that compare pictures of the page. The rules take their sines from a table, rounded to thousandths, and a test compares all 36 angles with real ones.
 
 **There's one true motion.**
 - Proved: in every puzzle, two of the opening slots have stripes at least 40° apart, and no other arrow on the dial would move the opening slots' stripes exactly as the true one does. All nine patches have different stripe angles, and no two slots suggest directions less than 20° apart.
-- The dealer proposes puzzles until one passes a check of those angles. That it always finds one is only tested, by dealing all 9,999 games.
+- The dealer proposes puzzles, and those angles are checked on each, as the page runs. That check is proved to accept just the fair ones. That the dealer always finds one is only tested, by dealing all 9,999 games.
 
 **No patch edge or stripe end shows through a slot.** The sheet slides one short stroke and snaps back, and each patch's stripe width is chosen so that the snap can't be seen.
-- Proved: whenever the board is down, for any motion and at any time, every slot lies over its own patch and clear of the seams.
-- Only tested: that the snap is invisible, that the stripes fill their patches, and that the shutters are closed whenever the board is moving or up.
+- Proved: whenever the board is down, for any motion and at any time, every slot lies over its own patch and clear of the seams. Each slide moves the sheet just as its true velocity says, or with the board down, one whole stroke less. That's about the sizes in sheet.stet, and not about what's drawn from them.
+- Only tested, in every window of every game: a stroke moves the stripes by a whole number of periods, to within 0.05 mm.
+- test/slots_show_only_stripes.mjs compares the slots' pixels with endless stripes that slide at the true velocity. It looks through the stroke, on both sides of the snap, and with the board lowered again. It tries all nine slots of four windows, two of which bring the seams as near as any can, and the help's ribbon. It leaves out a pixel round each slot's outline, and lets a pixel on a stripe's edge be any mix of ink and cloth.
+- Only tested: the shutters are closed whenever the board is moving or up, and take no time to close.
 
 **While the board is down, the sheet can be seen only through the open slots,** on any screen and at any zoom. The sheet is cropped to those slots, so none of it is there to show round the board's edge. The same goes for the ribbon in the help. None of this is proved.
 - A page test reads the crop back on every frame of a lift and a lowering. It's exactly the open slots while the board is down, and there's none otherwise.
-- test/sheet_stays_hidden.mjs dyes the sheet black and then white, and no pixel may differ at all, except in an open slot or within a pixel of its outline. It tries random games, purchases and screen sizes, at seven zooms from 25% to 500%, before the answer and with the board lowered again. Set `SEED` to try others.
+- test/sheet_stays_hidden.mjs dyes the sheet black and then white, and no pixel may differ at all, except in an open slot or within a pixel of its outline. It tries random games, purchases and screen sizes, at seven zooms from 25% to 500%, before the answer and with the board lowered again. As the board rises and comes down, the sheet mustn't show in any slot. Set `SEED` to try others.
 - test/only_stripes_move.mjs watches game 7 for two seconds on six screens. With no arrow drawn, only the open slots may change.
 
 **Each extra slot costs exactly one point.** So a window's score can be negative.
-- Proved: opening a slot takes exactly one point off that window, whatever the answer. Asking for one that's already open, or asking after the answer, changes nothing. A window that has been answered never changes.
-- Only tested: adding up the game's total, and that a reload or a second tab refunds nothing.
+- Proved: until the window is answered, asking for a shut slot opens it, and takes exactly one point off the game's score, whatever the answer. Asking for one that's already open, or asking after the answer, changes nothing. No other move opens a slot or lowers the score, and a window that has been answered never changes.
+- Proved: the score starts at 0, and is always what the arrows have earned, less the slots bought. A finished game's bill gives each window's miss, aim and slots, and adds up to that score.
+- Proved: recording a move keeps all of the earlier ones, in every game, and a game is restored by playing all of its moves in order. The compiler checks that only `session.play` writes to the browser's storage.
+- Only tested: that `session.play` records the move, so that a reload or a second tab refunds nothing. Two tabs that save within a few milliseconds may still lose one move, since the browser has no lock on that storage.
+- Only tested: the figures on the screen and in the copied result. Six whole games, including the best and the worst, are compared with a plain tally at every step.
 
-**An arrow earns 10 points, less one for each full 5 mm/s that it's out.** The distance from its tip to the true one's is first rounded to a whole number.
-- Proved: it earns from 0 to 10, it earns 10 just when it's under 5 out, and a smaller miss never earns less.
-- Only tested: measuring the miss, and the steps in between.
+**An arrow earns 10 points, less one for each full 5 mm/s that it's out,** and never less than none. The distance from its tip to the true one's is first rounded to a whole number.
+- Proved: all of that, and that the first answer adds just those points to the score. A smaller miss never earns less.
+- Only tested: turning a drag or a key into an arrow.
 
-**The slot that misled you most** is the one that drew your arrow the largest part of the way from the truth to what it suggested. A round slot is taken to suggest a motion square to its stripes, and a long one a motion along its length. That's a model of the eye, and yours may differ.
-- Proved: the blamed slot is open, and no open slot pulled harder. A slot is blamed just when your arrow is nearer to some open slot's suggestion than the truth is, so an exact answer blames none.
-- Only tested: working out the suggestions, and the percentages between 0 and 100.
+**The slot that misled you most** is the one that drew your arrow the largest part of the way from the truth to what it suggested, in whole percent. A round slot is taken to suggest a motion square to its stripes, and a long one a motion along its length. That's a model of the eye, and yours may differ.
+- Proved: a suggestion lies along that direction, and would move the stripes as the truth does, both to within its rounding. A slot's percentage is the part of the gap that the arrow closed, rounded up.
+- Proved: the blamed slot is open, and no open slot has a higher percentage. A slot is blamed just when your arrow is nearer to some open slot's suggestion than the truth is, so an exact answer blames none.
+- Only tested: that the diagram and the bill name that slot.
 
 **Each slot's band** holds the arrows that would move its stripes within 15% of their real speed.
-- Proved: the true motion fits every slot.
-- Only tested: the bands' widths, and the counts of arrows that are left.
+- Proved: just those arrows fit, and the width that the diagram is given holds just those. So the true motion always fits, and an arrow that would stop or reverse a slot's advancing stripes never does.
+- Proved: each count is of the dial's arrows that lie in all of the bands so far. The counts never rise, and never reach zero.
+- Only tested: that no arrow is counted twice, and drawing the bands.
+
+**A number always deals the same game.** Saved moves and shared links depend on that.
+- Only tested: game.tests has a digest of all five windows of all 9,999 games. If it fails, a change has altered old games. It runs as native code, so after upgrading Stet, also run `stet test --js site/src/game.tests`.
+- A page test reopens two games from moves as the page first saved them.
 
 ## The code
 
-It's all in site/src. A file's tests and styles are beside it. The scripts in test/ are in JavaScript, since a page test can't read the screen's pixels. They find Chromium by `CHROME_PATH`, or as `chromium` on the PATH.
+It's all in site/src. A file's tests and styles are beside it, and whole_game.tests plays the page from start to finish. The scripts in test/ are in JavaScript, since a page test can't read the screen's pixels. They find Chromium by `CHROME_PATH`, or as `chromium` on the PATH.
 
 | Files | What they have |
 |-|-|
@@ -62,7 +73,5 @@ It's all in site/src. A file's tests and styles are beside it. The scripts in te
 | narrowing, blame, bill | What the diagram and the last screen say |
 | session | The page's state |
 | app, dial_parts, point, wording, and each `_view` | The drawings and their words |
-
-Saved moves and shared links depend on what a number deals, so a change to the dealer changes old games.
 
 The page uses Stet's look, icons, dialog, toasts and data table. It leaves out two parts that might have fitted. widgets/shortcuts is for a page's commands, and the only keys here belong to the dial while it has the focus. widgets/tabs shows one panel at a time, but the diagram's steps add up in one picture, so they're a list of buttons.
