@@ -13,8 +13,15 @@ pub type Puzzle {
   pub readonly slots: List<Slot>,
   pub readonly opening: List<Place>,
 }
-  claim is_fair(@slots, @opening)
+  claim @slots.size == place_count
+  claim any a in @opening {
+    any b in @opening { are_clearly_different(@slots[a], @slots[b]) }
+  }
+  claim every b in 0..place_count {
+    every a in 0..b { disagree(@slots[a], @slots[b]) }
+  }
 
+// What a Puzzle claims, said of parts that aren't one yet.
 spec fn is_fair(slots: [Slot], opening: [Place]) -> Bool {
   slots.size == place_count
     and any a in opening {
