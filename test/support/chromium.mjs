@@ -1,5 +1,5 @@
-// Drives the built site in Chromium, for tests that need the screen's pixels.
-// A page test can save a picture, but can't read one.
+// Drives the built site in Chromium, for what a page test can't do, such as reading the screen's
+// pixels or killing the browser.
 import { spawn } from "node:child_process"
 import { once } from "node:events"
 import { mkdir, mkdtemp, readFile, rm, writeFile } from "node:fs/promises"
@@ -51,28 +51,42 @@ async function newProfile(zoom) {
 }
 
 // Calls `work` with a tab that has nothing saved. A `zoom` of 1 is 100%.
-export async function withTab({ zoom = 1, flags = [] }, work) {
+export const withTab = (options, work) => withSittings(options, [work])
+
+// Starts the browser once for each sitting, and gives that a tab. The browser is killed after each,
+// so the next finds only what had reached the disk.
+export async function withSittings({ zoom = 1, flags = [] }, sittings) {
   const server = await serveSite()
   const profile = await newProfile(zoom)
+  const address = `http://127.0.0.1:${server.address().port}`
+
+  try {
+    for (const work of sittings) await runChromium({ profile, address, zoom, flags }, work)
+  } finally {
+    server.close()
+    await rm(profile, { recursive: true, maxRetries: 5 })
+  }
+}
+
+// Chromium gets a process group of its own, so that its helpers die with it.
+async function runChromium({ profile, address, zoom, flags }, work) {
   const chromium = spawn(process.env.CHROME_PATH ?? process.env.CHROME ?? "chromium", [
     "--headless", "--hide-scrollbars", "--disable-background-networking",
     "--remote-debugging-pipe", `--user-data-dir=${profile}`, "--force-device-scale-factor=1", ...flags,
     ...(process.getuid?.() === 0 ? ["--no-sandbox"] : []),  // Its sandbox doesn't run as root.
-  ], { stdio: ["ignore", "ignore", "ignore", "pipe", "pipe"], timeout: 300_000 })
+  ], { stdio: ["ignore", "ignore", "ignore", "pipe", "pipe"], timeout: 300_000, detached: true })
   const closed = once(chromium, "close")
   const browser = connect(chromium)
 
   try {
-    const address = `http://127.0.0.1:${server.address().port}`
     await Promise.race([
       openTab(browser, address, zoom).then(work),
       closed.then(() => { throw new Error("Chromium stopped") }),
     ])
   } finally {
-    chromium.kill()
+    const isRunning = chromium.exitCode === null && chromium.signalCode === null
+    if (isRunning) process.kill(-chromium.pid, "SIGKILL")
     await closed
-    server.close()
-    await rm(profile, { recursive: true, maxRetries: 5 })
   }
 }
 
