@@ -40,6 +40,7 @@ The proofs are about the rules' code, and don't rule out a panic. They stop at t
 - Proved: the score starts at 0, and is always what the arrows have earned, less the slots bought. A finished game's bill gives each window's miss, aim and slots, and adds up to that score.
 - Proved: recording a move keeps all of the earlier ones, in every game, and a game is restored by playing all of its moves in order. The compiler checks that only `session.play` writes to the browser's storage.
 - Only tested: that `session.play` records the move, so that a reload or a second tab refunds nothing. Two tabs that save within a few milliseconds may still lose one move, since the browser has no lock on that storage.
+- test/moves_outlast_a_crash.mjs kills the browser three seconds after each kind of move, and finds the move still there.
 - Only tested: the figures on the screen and in the copied result. Six whole games, including the best and the worst, are compared with a plain tally at every step.
 
 **An arrow earns 10 points, less one for each full 5 mm/s that it's out,** and never less than none. The distance from its tip to the true one's is first rounded to a whole number.
@@ -58,7 +59,7 @@ The proofs are about the rules' code, and don't rule out a panic. They stop at t
 
 **A number always deals the same game.** Saved moves and shared links depend on that.
 - Only tested: game.tests has a digest of all five windows of all 9,999 games. If it fails, a change has altered old games. It runs as native code, so after upgrading Stet, also run `stet test --js site/src/game.tests`.
-- A page test reopens two games from moves as the page first saved them.
+- Page tests reopen two games from moves as the page first saved them, and play on. Those versions saved in an area that a crash can undo. The page starts from what's there and never writes to it, so an older version wouldn't see later moves.
 
 ## The code
 

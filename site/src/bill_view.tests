@@ -48,14 +48,14 @@ test "the result is copied with a link to the same game" {
 }
 
 test "another game is one that hasn't been started, even if only one is left" {
-  finished = play_through().stored(:local, "diary") else panic("nothing was saved")
+  finished = play_through().stored(:unsent, "diary") else panic("nothing was saved")
   var others = ""
   for number in 2..=9999 {
     if number != 4321 { others.add("[{number},[\{\"buy\":0\}]],") }
   }
 
   tab = open_game()
-  tab.store(:local, "diary", finished.replace("[[1,", "[{others}[1,"))
+  tab.store(:unsent, "diary", finished.replace("[[1,", "[{others}[1,"))
   tab.click("Play another game")
   expect tab.address() == "/?game=4321"
 }

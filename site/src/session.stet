@@ -10,7 +10,10 @@ import ./game { Move }
 // This is read once, so that midnight doesn't take a game away in the middle.
 pub var todays_number = dealer.number_for(today())
 
-live saved = storage.slot("diary", Diary())
+// Only the `:unsent` area outlasts a crash of the browser. Earlier versions of the page saved in
+// `:local`, so the diary starts from what's there, and leaves that as it is.
+live earlier = storage.slot("diary", Diary())
+live saved = storage.slot("diary", @earlier.value, area: :unsent)
 live moves = @saved.value.moves_of(@number)
 
 pub live number: GameNumber = number_in_address() else @todays_number

@@ -1,4 +1,4 @@
-import test_tabs { css, open_blank_tab, open_tab, wait }
+import test_tabs { TabStorageArea, css, open_blank_tab, open_tab, wait }
 import ./page_helpers { answer, buy, open_game, text_of }
 
 with test_tabs
@@ -75,6 +75,19 @@ test "games that were saved long ago come back as they were left" {
   expect text_of(tab, ".total") == "34 of 50 points"
 }
 
+test "a game from long ago can be played on, which loses none of the others" {
+  tab = open_blank_tab()
+  tab.store(:local, "diary", old_diary)
+  tab.visit("/?game=2001")
+  wait(1.5s)
+  tab.click("Next window")
+  tab.reload()
+  expect text_of(tab, ".eyebrow") == "Window 2 of 5" and text_of(tab, ".score") == "Score 7"
+
+  tab.visit("/?game=9999")
+  expect text_of(tab, ".total") == "34 of 50 points" and tab.stored(:local, "diary") == old_diary
+}
+
 test "two tabs play one game" {
   (left, right) = (open_game(), open_game())
   buy(left, "A")
@@ -90,7 +103,7 @@ test "a tab that has fallen behind doesn't spend a point on a window that it has
   ahead.click("Next window")
 
   behind = open_tab("/?game=1", browser: "other")
-  behind.store(:local, "diary", ahead.stored(:local, "diary"), is_heard: false)
+  behind.store(:unsent, "diary", ahead.stored(:unsent, "diary"), is_heard: false)
   buy(behind, "A")
   expect text_of(behind, ".eyebrow") == "Window 2 of 5" and text_of(behind, ".score") == "Score 10"
 }
@@ -98,7 +111,7 @@ test "a tab that has fallen behind doesn't spend a point on a window that it has
 test "two tabs that buy the same slot pay for it once" {
   (left, right) = (open_game(), open_tab("/?game=1", browser: "other"))
   buy(left, "A")
-  right.store(:local, "diary", left.stored(:local, "diary"), is_heard: false)
+  right.store(:unsent, "diary", left.stored(:unsent, "diary"), is_heard: false)
   buy(right, "A")
   expect text_of(right, ".slot.open") == "A | C | F | G" and text_of(right, ".score") == "Score −1"
 }
@@ -106,7 +119,7 @@ test "two tabs that buy the same slot pay for it once" {
 test "a tab that has fallen behind doesn't erase what another has spent on a different game" {
   (ahead, behind) = (open_game(number: 7), open_tab("/?game=1", browser: "other"))
   buy(ahead, "A")
-  behind.store(:local, "diary", ahead.stored(:local, "diary"), is_heard: false)
+  behind.store(:unsent, "diary", ahead.stored(:unsent, "diary"), is_heard: false)
   buy(behind, "A")
   expect text_of(behind, ".score") == "Score −1"
   behind.visit("/?game=7")
@@ -114,9 +127,9 @@ test "a tab that has fallen behind doesn't erase what another has spent on a dif
 }
 
 test "a game can be played when what's saved is damaged" {
-  tab = open_blank_tab()
-  tab.store(:local, "diary", "\{\"games\": 7")
-  tab.visit("/?game=1")
+  tab = open_game()
+  tab.store(each(TabStorageArea.local, TabStorageArea.unsent), "diary", "\{\"games\": 7")
+  tab.reload()
   buy(tab, "A")
   expect text_of(tab, ".score") == "Score −1"
 }
