@@ -142,3 +142,17 @@ test "a game can be played when nothing can be saved" {
   answer(tab, 32, -57)
   expect text_of(tab, ".score") == "Score 8"
 }
+
+// A frozen tab hears nothing, so it misses the site's data being cleared and the game played again.
+test "a tab that slept on its diagram wakes to the same window with fewer slots" {
+  tab = open_game()
+  buy(tab, "A")
+  answer(tab, 5, 0)
+  wait(3s)
+
+  tab.store(:unsent, "diary", `{"games":[[1,[{"answer":{"x":32,"y":-57}}]]]}`, is_heard: false)
+  tab.click("Next window")
+  wait(4s)
+  expect text_of(tab, "h2") == "Razor sharp! Dead on."
+    and text_of(tab, "figure .tag") == "F | G | C"
+}
