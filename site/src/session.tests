@@ -1,5 +1,6 @@
-import test_tabs { TabStorageArea, css, open_blank_tab, open_tab, wait }
-import ./page_helpers { answer, buy, open_game, text_of }
+import test_tabs { BrowserTab, TabStorageArea, css, open_blank_tab, open_tab, wait }
+import ./page_helpers { answer, buy, open_game, shift_of, text_of }
+import ./sheet
 
 with test_tabs
 
@@ -155,4 +156,44 @@ test "a tab that slept on its diagram wakes to the same window with fewer slots"
   wait(4s)
   expect text_of(tab, "h2") == "Razor sharp! Dead on."
     and text_of(tab, "figure .tag") == "F | G | C"
+}
+
+// Game 1's first window opens with F, G and C. These are ways that it may have been played.
+data Past { bought: List<Int>, is_answered: Bool }
+
+const pasts: List<Past> = [
+  Past { bought: [], is_answered: false },
+  Past { bought: [3, 0], is_answered: false },
+  Past { bought: [], is_answered: true },
+  Past { bought: [4], is_answered: true },
+  Past { bought: [0, 1, 8], is_answered: true },
+]
+
+fn save_elsewhere(tab: BrowserTab, past: Past) {
+  var made = past.bought.map(place => "\{\"buy\":{place}\}")
+  if past.is_answered { made.push(`{"answer":{"x":5,"y":0}}`) }
+  tab.store(:unsent, "diary", "\{\"games\":[[1,[{made.join(",")}]]]\}")
+}
+
+test "whatever a tab was showing, it plays on from any moves that take the place of its own" {
+  set_time_limit(120s)
+
+  (before, after) = (each(pasts), each(pasts))
+  tab = open_game()
+  tab.set_frame_rate(4)
+  save_elsewhere(tab, before)
+  wait(4s)
+  if before.is_answered { tab.click("Lower the board and look again") }
+
+  save_elsewhere(tab, after)
+  if not after.is_answered {
+    answer(tab, 5, 0)
+    expect shift_of(tab, ".board").y == -584.0
+  }
+
+  wait(4s)
+  letters = ([5, 6, 2] + after.bought).map(place => Text(sheet.letter(place)))
+  expect tab.texts(css("figure .tag")) == letters
+    and tab.texts(css(".slot.open")) == letters.sorted()
+  expect text_of(tab, "h2") == "Fleeced! 63 mm/s out."
 }
