@@ -40,6 +40,7 @@ The proofs are about the rules' code, and don't rule out a panic. They stop at t
 - Proved: the score starts at 0, and is always what the arrows have earned, less the slots bought. A finished game's bill gives each window's miss, aim and slots, and adds up to that score.
 - Proved: recording a move keeps all of the earlier ones, in every game, and a game is restored by playing all of its moves in order. The compiler checks that only `session.play` writes to the browser's storage.
 - Only tested: that `session.play` records the move, so that a reload or a second tab refunds nothing. Two tabs that save within a few milliseconds may still lose one move, since the browser has no lock on that storage.
+- Only tested: a tab that has fallen behind drops the move that's made in it, and catches up. It plays on from whatever moves are saved, even if they've replaced its own.
 - test/moves_outlast_a_crash.mjs kills the browser three seconds after each kind of move, and finds the move still there.
 - Only tested: the figures on the screen and in the copied result. Six whole games, including the best and the worst, are compared with a plain tally at every step.
 

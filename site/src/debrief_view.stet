@@ -19,7 +19,7 @@ pub view Debrief(round: Round, level: Level, answer: Arrow, on.go_on) {
       player="You: {wording.velocity(answer)}"
     />
   </header>
-  <Evidence round={round} answer={answer}/>
+  <Evidence key={round.bought} round={round} answer={answer}/>
   <footer>
     <Sum round={round} earned={aim_points(@miss)}/>
     <NextButton is_last={level == Level.all.last()} on.click={on.go_on()}/>

@@ -10,6 +10,8 @@ import ./wording
 // The slots are added over this long, however many there are.
 const replay_time = 3s
 
+// This steps through one list of slots, so give it a key that changes with them. Even an answered
+// window's can change, if another tab's moves take the place of this one's.
 pub view Evidence(round: Round, answer: Arrow) {
   live places = round.open_places()
   live counts = narrowing.arrows_left(round)

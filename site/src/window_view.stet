@@ -32,6 +32,13 @@ pub view ShopWindow(round: Round, aim: Arrow, on.buy: Place) {
     @drift += Point.of(aim) * (F64(ms) / 1000.0)
   }
 
+  // Another tab's moves may take the place of this one's, and leave the window unanswered again.
+  task forget_lowering {
+    run while not round.is_over()
+
+    @is_lowered_again = false
+  }
+
   task animate {
     var last_frame = await next_frame_ms()
     loop {
