@@ -126,6 +126,13 @@ async function openTab(browser, address, zoom) {
       await send("Emulation.setDeviceMetricsOverride", metrics)
     },
 
+    // Sends one event from the mouse, at a point in an <svg>'s own units.
+    async mouse(type, selector, point, { isHeld }) {
+      const button = isHeld || type === "mouseReleased" ? "left" : "none"
+      const { x, y } = await call("onScreen", selector, point)
+      await send("Input.dispatchMouseEvent", { type, x, y, button, buttons: Number(isHeld), clickCount: 1 })
+    },
+
     // Takes a picture after each step, and names the places in an element where they differ at
     // all. If the element is taller than the screen, it does that for each screenful.
     async changes(selector, steps) {

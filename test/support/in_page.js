@@ -101,6 +101,8 @@
       await settle()
     },
 
+    onScreen: (selector, [x, y]) => new DOMPoint(x, y).matrixTransform(all(selector)[0].getScreenCTM()).toJSON(),
+
     // Paints all that's in an element one color.
     async dye(selector, color) {
       dye.textContent = `${selector} * { fill: ${color} !important; stroke: ${color} !important }`
