@@ -21,3 +21,28 @@ test("the mouse doesn't take the arrow with it on the way to Lift the board", ()
   await tab.call("click", "Lift the board")
   deepEqual(await tab.call("labels", "h2"), ["Razor sharp! Dead on."])
 }))
+
+// A drag may end after any number of moves, and be heard to end or not.
+const drags = [0, 1, 2].flatMap(moves => [true, false].map(isHeard => ({ moves, isHeard })))
+
+test("the arrow is always where the button was last down, after any two drags", () => withTab({}, async tab => {
+  let points = 0, expected
+
+  // Each point is straight up from the middle, and differs from the one before.
+  async function visit(send, isHeld) {
+    const speed = 10 + 7 * points++ % 80
+    await send(tab, [0, -speed], isHeld)
+    if (isHeld) expected = `Your arrow: ${speed} mm/s at 0°`
+    await tab.call("wait", 1)
+    deepEqual(await tab.call("labels", ".reading"), [expected])
+    return [0, -speed]
+  }
+
+  await openGame(tab)
+  for (const { moves, isHeard } of drags.flatMap(first => drags.flatMap(second => [first, second]))) {
+    let point = await visit(press, true)
+    for (let i = 0; i < moves; i++) point = await visit(move, true)
+    if (isHeard) await tab.mouse("mouseReleased", "#dial", point, { isHeld: false })
+    await visit(move, false)
+  }
+}))
