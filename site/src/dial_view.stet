@@ -1,4 +1,5 @@
 // The dial on which the player draws their arrow.
+import browser
 import ./arrow { Arrow }
 import ./dial_parts { ArrowMark, DialFace, dial_size, view_box }
 import ./vector { Vector }
@@ -16,6 +17,7 @@ pub view Dial(edit aim: Arrow) {
   }
 
   fn follow(event: PointerEvent) {
+    if not is_held(event) { release(event) }
     if @drag?.pointer == event.id { @aim = pointed_at(event) }
   }
 
@@ -59,6 +61,11 @@ pub view Dial(edit aim: Arrow) {
     }
     <circle class="hub" r="2.5"/>
   </svg>
+}
+
+// No pointerup comes if a menu opens during a drag, so each move has to ask.
+fn is_held(event: PointerEvent) -> Bool {
+  browser.event_of(event.handle)?.as<MouseEvent>()?.buttons != 0
 }
 
 fn pointed_at(event: PointerEvent) -> Arrow {
