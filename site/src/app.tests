@@ -40,3 +40,22 @@ test "nothing that a person presses makes the page panic" {
   answer(tab, 5, 0)
   tab.run_random_steps(25)
 }
+
+// Every slot is bought in every window, which gives the longest lists and the widest figures.
+fn open_spendthrift_game(windows: Int, is_answered: Bool = false) -> BrowserTab {
+  buys = List.filled_by(9, place => "\{\"buy\":{place}\}").join(",")
+  reply = `{"answer":{"x":-99,"y":-10}}`
+  finished = "{buys},{reply},\"go_on\",".repeat(windows)
+  latest = if is_answered { "{buys},{reply}" } else { buys }
+
+  tab = open_game()
+  tab.set_frame_rate(4)
+  tab.store(:unsent, "diary", "\{\"games\":[[1,[{finished}{latest}]]]\}")
+  tab
+}
+
+test "the bill's points are in sight on the narrowest phone" {
+  tab = open_spendthrift_game(5)
+  tab.resize(320, 560)
+  expect not tab.overflows_horizontally(css(".items"))
+}
