@@ -59,3 +59,20 @@ test "the bill's points are in sight on the narrowest phone" {
   tab.resize(320, 560)
   expect not tab.overflows_horizontally(css(".items"))
 }
+
+// A layout is tightest at the width where it starts, so these are the styles' breakpoints, and the
+// pixel before each.
+const tight_widths = [320, 543, 544, 639, 640, 703, 704, 991, 992]
+
+test "nothing spills out sideways, on any screen of the game, at any of the tightest widths" {
+  set_time_limit(120s)
+
+  (windows, is_answered) = each((1, false), (4, true), (5, false))
+  tab = open_spendthrift_game(windows, is_answered: is_answered)
+  for width in tight_widths {
+    tab.resize(width, 800)
+    for part in ["html", ".sign", "main :is(div, section, footer, figure, p, button)"] {
+      expect (width, part, tab.overflows_horizontally(css(part))) == (width, part, false)
+    }
+  }
+}
