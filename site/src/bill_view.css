@@ -30,6 +30,7 @@ h2 { margin: 0; outline: none; font: 700 clamp(1.8rem, 5vw, 2.5rem)/1.2 var(--fo
 /* A phone only has room for the sum. */
 @media (width < 34rem) {
   .items :global(:is(th, td):is(:nth-child(2), :nth-child(3))) { display: none }
+  .items :global(td:first-child) { white-space: normal }
 }
 
 footer { display: flex; flex-wrap: wrap; justify-content: center; gap: 0.7rem; margin-top: 0.3rem }

@@ -41,5 +41,6 @@
 
 .sill { display: flex; justify-content: space-between; gap: 0.5rem; margin-top: clamp(6px, 1.1vw, 14px) }
 .sill button { border: 1px solid #a56f43; background: #3a2011; color: var(--cloth); box-shadow: none }
+.sill button + button { flex-shrink: 1; white-space: normal }
 .sill button:hover { background: #24130a }
 .sill button:focus-visible { outline: 2px solid var(--brass) }
