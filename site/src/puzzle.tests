@@ -19,3 +19,10 @@ test "a board needs nine slots that all disagree" {
   expect Puzzle.of(rightward, sample_slots[..8] + [Slot { across: 80, lean: 50 }], [0, 1]) is none
   expect Puzzle.of(rightward, sample_slots[..8] + [Slot { across: 140, lean: 40 }], [0, 1]) is none
 }
+
+// A stripe's width follows its speed, so these would be too fine to see, or drawn as solid ink.
+test "a slot's stripes can't crawl, stand still or go backward" {
+  across = each(170, 180, 280)
+  slots = sample_slots[..8] + [Slot { across, lean: 20 }]
+  expect Puzzle.of(rightward, slots, [0, 1]) is none
+}
