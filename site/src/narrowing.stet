@@ -26,7 +26,7 @@ pub fn fits(puzzle: Puzzle, place: Place, arrow: Arrow) -> Bool {
 
   // The truth is never ruled out, and an arrow that would stop or reverse the stripes always is.
   claim if arrow == puzzle.motion { result }
-  claim if speed(puzzle, place, puzzle.motion) > 0 >= speed(puzzle, place, arrow) { not result }
+  claim if speed(puzzle, place, arrow) <= 0 { not result }
 
   slot = puzzle.slots[place]
   (slot.reading(arrow) - slot.reading(puzzle.motion)).abs() <= tolerance(puzzle, place)

@@ -14,6 +14,7 @@ pub type Puzzle {
   pub readonly opening: List<Place>,
 }
   claim @slots.size == place_count
+  claim every slot in @slots { slot.advances_clearly(@motion) }
   claim any a in @opening {
     any b in @opening { are_clearly_different(@slots[a], @slots[b]) }
   }

@@ -25,6 +25,15 @@ pub fn Slot.heading(self) -> Angle { angle.turn(@across, @lean) }
 // Movement along the stripes leaves no trace, so this is all that the slot shows of the motion.
 pub fn Slot.reading(self, motion: Vector) -> Int { angle.unit(@across).dot(motion) }
 
+// Whether the stripes advance at a third of the sheet's speed or more. Their width follows their
+// speed, so this also keeps them wide enough to see.
+pub fn Slot.advances_clearly(self, motion: Vector) -> Bool {
+  spec square = angle.unit(@across)
+  claim result == (3 * (square.x * motion.x + square.y * motion.y) >= 1000 * motion.length())
+
+  3 * @reading(motion) >= motion.length() * angle.unit_length
+}
+
 // The motion that the slot suggests: the one along its heading that gives the same reading.
 pub fn Slot.suggestion(self, motion: Vector) -> Vector {
   // It's off that heading and that reading only by its rounding, which is under 0.71 mm/s.
