@@ -21,8 +21,10 @@ It's written in Stet, whose pages are experimental, and has only been tried in C
 The proofs are about the rules' code, and don't rule out a panic. They stop at the views, so all that's drawn is only tested, by page tests that read the SVG and the figures back, and by scripts that compare pictures of the page. The rules take their sines from a table, rounded to thousandths, and a test compares all 36 angles with real ones.
 
 **There's one true motion.**
-- Proved: in every puzzle, two of the opening slots have stripes at least 40° apart, and no other arrow on the dial would move the opening slots' stripes exactly as the true one does. All nine patches have different stripe angles, and no two slots suggest directions less than 20° apart.
-- The dealer proposes puzzles, and those angles are checked on each, as the page runs. That check is proved to accept just the fair ones. That the dealer always finds one is only tested, by dealing all 9,999 games.
+- Proved: in every puzzle, two of the opening slots have stripes at least 40° apart, and no other arrow on the dial would move the opening slots' stripes exactly as the true one does. Every slot's stripes advance at a third of the sheet's speed or more.
+- Proved: all nine patches have different stripe angles, and no two slots are given directions to suggest that are less than 20° apart. The diagram rounds each suggestion to whole mm/s, which brings some as near as 17°.
+- Only tested, in every window of every game: the stripes are wide enough to see, and each suggestion fits on the dial.
+- The dealer proposes puzzles, and those angles and speeds are checked on each, as the page runs. That check is proved to accept just the fair ones. That the dealer always finds one is only tested, by dealing all 9,999 games.
 
 **No patch edge or stripe end shows through a slot.** The sheet slides one short stroke and snaps back, and each patch's stripe width is chosen so that the snap can't be seen.
 - Proved: whenever the board is down, for any motion and at any time, every slot lies over its own patch and clear of the seams. Each slide moves the sheet just as its true velocity says, or with the board down, one whole stroke less. That's about the sizes in sheet.stet, and not about what's drawn from them.
@@ -54,7 +56,7 @@ The proofs are about the rules' code, and don't rule out a panic. They stop at t
 - Only tested: that the diagram and the bill name that slot.
 
 **Each slot's band** holds the arrows that would move its stripes within 15% of their real speed.
-- Proved: just those arrows fit, and the width that the diagram is given holds just those. So the true motion always fits, and an arrow that would stop or reverse a slot's advancing stripes never does.
+- Proved: just those arrows fit, and the width that the diagram is given holds just those. So the true motion always fits, and an arrow that would stop or reverse a slot's stripes never does.
 - Proved: each count is of the dial's arrows that lie in all of the bands so far. The counts never rise, and never reach zero.
 - Only tested: that no arrow is counted twice, and drawing the bands.
 

@@ -49,12 +49,12 @@ fn propose(edit rng: Rng, level: Level) -> Puzzle? {
 // Stet promises that `below` gives the same numbers in later releases, but not that `between` does.
 fn component(edit rng: Rng) -> Int { rng.below(2 * sheet.fastest + 1) - sheet.fastest }
 
-// A slot is legible if its stripes move at a third of the sheet's speed or more, which also keeps
-// them wide enough to see, and if the motion that it suggests fits on the dial.
+// A slot is legible if its stripes clearly advance, and the motion that it suggests fits on the
+// dial.
 fn legible_slots(motion: Motion) -> List<Slot> {
   var slots = List<Slot>()
   for across in 0..360 by 10 {
-    if 3 * Slot { across }.reading(motion) < motion.length() * angle.unit_length { continue }
+    if not Slot { across }.advances_clearly(motion) { continue }
     for lean in leans {
       slot = Slot { across, lean }
       if arrow.is_on_dial(slot.suggestion(motion)) { slots.push(slot) }

@@ -23,8 +23,9 @@ pub type Puzzle {
   }
 
 // What a Puzzle claims, said of parts that aren't one yet.
-spec fn is_fair(slots: [Slot], opening: [Place]) -> Bool {
+spec fn is_fair(motion: Motion, slots: [Slot], opening: [Place]) -> Bool {
   slots.size == place_count
+    and every slot in slots { slot.advances_clearly(motion) }
     and any a in opening {
       any b in opening { are_clearly_different(slots[a], slots[b]) }
     }
@@ -44,12 +45,13 @@ pub fn disagree(a: Slot, b: Slot) -> Bool {
 
 // This is the only way to make a puzzle. It returns none for one that would break a rule.
 pub fn Puzzle.of(motion: Motion, slots: [Slot], opening: [Place]) -> Puzzle? {
-  claim (result is not none) == is_fair(slots, opening)
+  claim (result is not none) == is_fair(motion, slots, opening)
   claim if result is some(made) {
     made.motion == motion and made.slots == slots and made.opening == opening
   }
 
   if slots.size != place_count { return none }
+  if not slots.all(slot => slot.advances_clearly(motion)) { return none }
   if not opening.any(a => opening.any(b => are_clearly_different(slots[a], slots[b]))) {
     return none
   }
