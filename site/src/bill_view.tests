@@ -1,5 +1,5 @@
 // Game 1's sheets slide at (32, -57), (-37, 51), (36, 67), (51, -4) and (40, -32).
-import test_tabs { BrowserTab, css }
+import test_tabs { BrowserTab, css, wait }
 import ./page_helpers { answer, arrow_tip, buy, open_game, text_of }
 
 with test_tabs
@@ -67,4 +67,25 @@ test "another game starts from nothing, and Back returns to the bill" {
   expect text_of(tab, ".eyebrow") == "Window 1 of 5" and text_of(tab, ".score") == "Score 0"
   tab.back()
   expect text_of(tab, ".total") == "33 of 50 points"
+}
+
+// This is the one way to go from a window of one game straight to the same window of another.
+test "Back to a new day's game takes nothing with it from the game that was left" {
+  tab = open_game(number: 60)
+  tab.visit("/")
+  for _ in 0..5 {
+    answer(tab, 5, 0)
+    tab.click(css("footer button"))
+  }
+
+  tab.click("Play another game")
+  tab.hide()
+  wait(24h)
+  tab.show()
+  tab.reload()
+  tab.press_in(css("#dial"), "up")
+  tab.back()
+  expect text_of(tab, ".game-name") == "Today’s game"
+    and text_of(tab, ".eyebrow") == "Window 1 of 5"
+  expect text_of(tab, ".reading") == "No arrow yet"
 }
