@@ -61,7 +61,7 @@ The proofs are about the rules' code, and don't rule out a panic. They stop at t
 - Only tested: that no arrow is counted twice, and drawing the bands.
 
 **A number always deals the same game.** Saved moves and shared links depend on that.
-- Only tested: game.tests has a digest of all five windows of all 9,999 games. If it fails, a change has altered old games. It runs as native code, so after upgrading Stet, also run `stet test --js site/src/game.tests`.
+- Only tested: game.tests has a digest of all five windows of all 9,999 games. If it fails, a change has altered old games. It runs as native code, and test/deals_match_in_javascript.sh runs it again as the page does.
 - Page tests reopen two games from moves as the page first saved them, and play on. Those versions saved in an area that a crash can undo. The page starts from what's there and never writes to it, so an older version wouldn't see later moves.
 
 ## The code
