@@ -13,8 +13,16 @@ It's written in Stet, whose pages are experimental, and has only been tried in C
     stet run --watch      # serves it at http://127.0.0.1:8080
     stet prove            # proves the claims
     stet test             # runs the tests, some of them in Chromium
-    stet test --scripts   # also runs those in test/, which compare Chromium's pixels
+    stet test --scripts   # also runs those in test/, most of which drive Chromium
     stet release          # writes the site to site/dist
+
+## Questions for the owner
+
+The spec doesn't settle these, so they're as they were built.
+
+- **Should a daily game outlast a reload after midnight?** Now the reload deals the new day's game. Yesterday's moves are kept at `?game=N`, but N isn't shown until the bill. The address could take the number at the first move, and the page would then need a link to today's game.
+- **Should an arrow be kept before the board is lifted?** Now a reload clears it, though the slots that were bought stay open.
+- **Should the window shrink on a short screen?** On a small phone, or one that's held sideways, the player has to scroll between the window and the dial, and may miss the board lifting.
 
 ## The rules, and how they're checked
 
@@ -48,7 +56,7 @@ The proofs are about the rules' code, and don't rule out a panic. They stop at t
 
 **An arrow earns 10 points, less one for each full 5 mm/s that it's out,** and never less than none. The distance from its tip to the true one's is first rounded to a whole number.
 - Proved: all of that, and that the first answer adds just those points to the score. A smaller miss never earns less.
-- Only tested: turning a drag or a key into an arrow.
+- Only tested: turning a drag or a key into an arrow. test/arrow_stays_put.mjs checks that a mouse only moves it while a button is down, even if the page missed the release.
 
 **The slot that misled you most** is the one that drew your arrow the largest part of the way from the truth to what it suggested, in whole percent. A round slot is taken to suggest a motion square to its stripes, and a long one a motion along its length. That's a model of the eye, and yours may differ.
 - Proved: a suggestion lies along that direction, and would move the stripes as the truth does, both to within its rounding. A slot's percentage is the part of the gap that the arrow closed, rounded up.
@@ -66,7 +74,7 @@ The proofs are about the rules' code, and don't rule out a panic. They stop at t
 
 ## The code
 
-It's all in site/src. A file's tests and styles are beside it, and whole_game.tests plays the page from start to finish. The scripts in test/ are in JavaScript, since a page test can't read the screen's pixels. They find Chromium by `CHROME_PATH`, or as `chromium` on the PATH.
+It's all in site/src. A file's tests and styles are beside it, and whole_game.tests plays the page from start to finish. The scripts in test/ that drive Chromium are in JavaScript, since a page test can't read the screen's pixels, kill the browser or leave out a mouse's event. They find Chromium by `CHROME_PATH`, or as `chromium` on the PATH.
 
 | Files | What they have |
 |-|-|
