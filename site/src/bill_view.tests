@@ -1,5 +1,5 @@
 // Game 1's sheets slide at (32, -57), (-37, 51), (36, 67), (51, -4) and (40, -32).
-import test_tabs { BrowserTab, css, wait }
+import test_tabs { BrowserTab, css, open_blank_tab, wait }
 import ./page_helpers { answer, arrow_tip, buy, open_game, text_of }
 
 with test_tabs
@@ -35,6 +35,16 @@ test "the bill itemises a whole game, and its total is the score" {
   expect text_of(tab, ".score") == "Score 33"
   expect arrow_tip(tab, ".cameos svg:nth-child(3) .truth") == (36.0, 67.0)
   expect arrow_tip(tab, ".cameos svg:nth-child(3) .player") == (60.0, -20.0)
+}
+
+test "the bill blames the slot that the diagram does, in a game that the first version saved" {
+  (x, y, line) =
+    each((30, -40, "None 4 10 0 10"), (65, -75, "Slot C 51 0 0 0"), (-40, 80, "Slot C 137 0 0 0"))
+  turn = "\{\"answer\":\{\"x\":{x},\"y\":{y}\}\},\"go_on\""
+  tab = open_blank_tab()
+  tab.store(:local, "diary", "\{\"games\":[[7,[{List.filled(5, turn).join(",")}]]]\}")
+  tab.visit("/?game=7")
+  expect tab.texts(css("tbody tr"))[0] == "A quick trim {line}"
 }
 
 test "the result is copied with a link to the same game" {

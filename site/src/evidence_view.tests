@@ -4,7 +4,7 @@
 //   F     80°                     41.4     (53, 63)
 //   G     20°                     64.5     (-29, -79)
 //   C     340°                    42.6     (-62, -23)
-import test_tabs { css, wait }
+import test_tabs { BrowserTab, css, wait }
 import ./page_helpers { answer, buy, number_in, numbers_in, open_game, shift_of, text_of }
 import ./point { Point }
 
@@ -84,4 +84,61 @@ test "no slot is blamed for an exact answer, or for one that strays away from th
   answer(tab, x, y)
   wait(2s)
   expect text_of(tab, ".blame") == "No slot misled you. {excuse}" and tab.count(css(".lure")) == 0
+}
+
+// Game 7's first sheet slides at (32, -36). Its diagram lists C, B and F, whose stripes advance
+// toward 30°, 70° and 340°, at 47.2, 42.4 and 22.9 mm/s.
+fn blame_in_game_7(x: Int, y: Int, bought: [Str] = []) -> BrowserTab {
+  tab = open_game(number: 7)
+  for slot in bought { buy(tab, slot) }
+  answer(tab, x, y)
+  wait(2s)
+  tab
+}
+
+test "an arrow that earns full marks has no slot blamed, though one drew it a little" {
+  tab = blame_in_game_7(30, -40)
+  expect text_of(tab, "h2") == "Razor sharp! 4 mm/s out."
+  expect text_of(tab, ".blame") == "No slot misled you. You saw through every one of them."
+  expect tab.count(css(".lure, .gap")) == 0
+}
+
+test "an arrow that loses one point to a slot's pull has that slot blamed" {
+  tab = blame_in_game_7(27, -36)
+  expect text_of(tab, "h2") == "A close shave. 5 mm/s out."
+  expect text_of(tab, ".blame")
+    == "Slot C misled you most. It suggested 62 mm/s at 350°, and drew you 9% of the way there."
+  expect tab.count(css(".lure.ink-2")) == 1 and tab.count(css(".gap")) == 0
+}
+
+test "if no slot drew the arrow, the one whose stripes it gets most wrong is blamed" {
+  (x, y, miss, speed) = each(
+    (65, -75, 51, "at 97"),
+    (-40, 80, 137, "backward at 89"),
+    (35, -40, 5, "at 52"),  // B is also 5 out, at 47 for 42, but C is listed first.
+  )
+  tab = blame_in_game_7(x, y)
+  expect text_of(tab, "h2").ends_with(" {miss} mm/s out.")
+  expect text_of(tab, ".blame")
+    == "Slot C misled you most. Its stripes cross at 47 mm/s, "
+      + "but your arrow would move them {speed} mm/s."
+}
+
+test "a slot that was bought can be blamed for its stripes" {
+  tab = blame_in_game_7(65, -75, bought: ["A"])
+  expect text_of(tab, ".blame")
+    == "Slot A misled you most. Its stripes cross at 48 mm/s, "
+      + "but your arrow would move them at 99 mm/s."
+  expect text_of(tab, ".score") == "Score −1"
+}
+
+test "the diagram marks the gap from the arrow's tip to that slot's line, once it has the slot" {
+  // The arrow is 50.3 too fast toward 30°, so the line is at (65 - 25.1, -75 + 43.5).
+  tab = blame_in_game_7(65, -75)
+  gap = numbers_in(tab, ".gap.ink-2 .span", "d")
+  expect gap[..2] == [65.0, -75.0] and gap[2].is_near(39.86, 0.02) and gap[3].is_near(-31.46, 0.02)
+  expect tab.count(css(".lure")) == 0
+
+  tab.click("At first 31,417")
+  expect tab.count(css(".gap")) == 0
 }
