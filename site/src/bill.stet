@@ -47,6 +47,7 @@ fn line(round: Round, level: Level) -> Line? {
 spec fn itemises(line: Line, round: Round, level: Level) -> Bool {
   answer = round.answer else return false
   line.window == level.title
+    and (line.misled_by == "None") == (line.aim == 10)
     and line.miss == round.miss(answer)
     and line.aim == round.earned()
     and line.slots == -round.bought.size

@@ -1,6 +1,6 @@
 // Which slot misled the player most.
 import ./arrow { Arrow }
-import ./round { Round }
+import ./round { Round, aim_points }
 import ./sheet { Place }
 import ./vector { Vector }
 
@@ -38,18 +38,19 @@ pub fn pull_of(round: Round, place: Place, answer: Arrow) -> Int {
   pull(round.puzzle.suggestion(place), round.puzzle.motion, answer)
 }
 
-// The open slot that pulled hardest, or none if none of them pulled.
+// If the arrow lost a point, this is the open slot that pulled hardest. If none of them pulled,
+// it's the one whose stripes the arrow gets most wrong.
 pub fn culprit(round: Round, answer: Arrow) -> Place? {
+  // Nobody with full marks is told that they were misled, and everybody else is told by what.
+  claim (result is none) == (aim_points(round.miss(answer)) == 10)
+  claim if result is some(blamed) { round.is_open(blamed) }
+
   spec places = round.open_places()
-  claim (result is none) == (every place in places { pull_of(round, place, answer) == 0 })
   claim if result is some(blamed) {
-    round.is_open(blamed) and every place in places {
+    every place in places {
       pull_of(round, place, answer) <= pull_of(round, blamed, answer)
     }
   }
-
-  // Someone who's exactly right is never told that they were misled.
-  claim if answer == round.puzzle.motion { result is none }
 
   hardest = try round.open_places().max_by(place => pull_of(round, place, answer))
   if pull_of(round, hardest, answer) > 0 { hardest } else { none }
