@@ -58,10 +58,10 @@ The proofs are about the rules' code, and don't rule out a panic. They stop at t
 - Proved: all of that, and that the first answer adds just those points to the score. A smaller miss never earns less.
 - Only tested: turning a drag or a key into an arrow. test/arrow_stays_put.mjs checks that a mouse only moves it while a button is down, even if the page missed the release.
 
-**The slot that misled you most** is the one that drew your arrow the largest part of the way from the truth to what it suggested, in whole percent. A round slot is taken to suggest a motion square to its stripes, and a long one a motion along its length. That's a model of the eye, and yours may differ.
+**A slot is blamed just when the arrow earned less than 10.** It's the open slot that drew your arrow the largest part of the way from the truth to what it suggested, in whole percent. A round slot is taken to suggest a motion square to its stripes, and a long one a motion along its length. That's a model of the eye, and yours may differ. If no open slot drew your arrow, it's the one whose stripes your arrow gets most wrong. Their real speed and the one that your arrow would give them are each rounded to whole mm/s, with halves away from zero, and the first slot in the diagram's list wins a tie. The diagram then marks the gap from your arrow's tip to that slot's line.
 - Proved: a suggestion lies along that direction, and would move the stripes as the truth does, both to within its rounding. A slot's percentage is the part of the gap that the arrow closed, rounded up.
-- Proved: the blamed slot is open, and no open slot has a higher percentage. A slot is blamed just when your arrow is nearer to some open slot's suggestion than the truth is, so an exact answer blames none.
-- Only tested: that the diagram and the bill name that slot.
+- Proved: a slot is blamed just when the arrow earned less than 10, it's an open one, and no open slot has a higher percentage. If they're all 0, it's the first with the largest difference between those two speeds, rounded as above. A finished game's bill says "None" just where the aim is 10.
+- Only tested: that the diagram and the bill name that slot, the words, and the marks on the diagram.
 
 **Each slot's band** holds the arrows that would move its stripes within 15% of their real speed.
 - Proved: just those arrows fit, and the width that the diagram is given holds just those. So the true motion always fits, and an arrow that would stop or reverse a slot's stripes never does.

@@ -1,6 +1,6 @@
 // Which slot misled the player most.
 import ./arrow { Arrow }
-import ./round { Round, aim_points }
+import ./round { Round, aim_points, best_aim }
 import ./sheet { Place }
 import ./vector { Vector }
 
@@ -38,6 +38,16 @@ pub fn pull_of(round: Round, place: Place, answer: Arrow) -> Int {
   pull(round.puzzle.suggestion(place), round.puzzle.motion, answer)
 }
 
+// How far out the answer has a slot's stripes, going by the two speeds that the player is told.
+fn error_of(round: Round, place: Place, answer: Arrow) -> Int {
+  spec real = round.puzzle.slots[place].stripe_speed(round.puzzle.motion)
+  spec given = round.puzzle.slots[place].stripe_speed(answer)
+  claim result == max(real, given) - min(real, given)
+
+  slot = round.puzzle.slots[place]
+  (slot.stripe_speed(answer) - slot.stripe_speed(round.puzzle.motion)).abs()
+}
+
 // If the arrow lost a point, this is the open slot that pulled hardest. If none of them pulled,
 // it's the one whose stripes the arrow gets most wrong.
 pub fn culprit(round: Round, answer: Arrow) -> Place? {
@@ -52,6 +62,23 @@ pub fn culprit(round: Round, answer: Arrow) -> Place? {
     }
   }
 
+  claim if result is some(blamed) and pull_of(round, blamed, answer) == 0 {
+    any at in 0..places.size {
+      places[at] == blamed and is_first_most_wrong(round, at, answer)
+    }
+  }
+
+  if aim_points(round.miss(answer)) == best_aim { return none }
   hardest = try round.open_places().max_by(place => pull_of(round, place, answer))
-  if pull_of(round, hardest, answer) > 0 { hardest } else { none }
+  if pull_of(round, hardest, answer) > 0 { return hardest }
+  round.open_places().max_by(place => error_of(round, place, answer))
+}
+
+// Whether no open slot has a larger error than the one at `at`, and no earlier one has as large.
+spec fn is_first_most_wrong(round: Round, at: Int, answer: Arrow) -> Bool {
+  places = round.open_places()
+  worst = error_of(round, places[at], answer)
+  every i, place in places {
+    error_of(round, place, answer) <= worst and (i >= at or error_of(round, place, answer) < worst)
+  }
 }

@@ -31,10 +31,18 @@ test "a shuttered slot gets no blame" {
   expect culprit(round, Vector { y: -50 }) == 2
 }
 
-test "no slot is blamed for an answer that's right, or that strays away from them all" {
+test "no slot is blamed for an answer that earns full marks" {
   var round = Round(sample_puzzle())
   round.buy(3)
   expect culprit(round, rightward) is none
   expect culprit(round, Vector { x: 61 }) is none
-  expect culprit(round, Vector { x: 90, y: -10 }) is none
+  expect culprit(round, Vector { x: 56 }) is none
+}
+
+test "an answer that strays away from them all is blamed on the stripes that it gets most wrong" {
+  // A's stripes cross at 30 and it gives them 54, B's at 52 and 73, and D's at 60 and 90.
+  var round = Round(sample_puzzle())
+  expect culprit(round, Vector { x: 90, y: -10 }) == 0
+  round.buy(3)
+  expect culprit(round, Vector { x: 90, y: -10 }) == 3
 }

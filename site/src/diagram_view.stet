@@ -1,9 +1,10 @@
 // The dial again, showing what each slot allowed and what it suggested.
 import ./angle
 import ./arrow { Arrow, top_speed }
+import ./blame
 import ./dial_parts { ArrowMark, DialFace, view_box }
 import ./narrowing { tolerance }
-import ./point { Point }
+import ./point { Point, polar }
 import ./puzzle { Puzzle }
 import ./sheet { Place }
 import ./tag_view { Tag }
@@ -32,7 +33,11 @@ pub view Diagram(puzzle: Puzzle, places: List<Place>, answer: Arrow, culprit: Pl
       <path class="suggestion ink-{place}" d="M 0 0 L {Point.of(puzzle.suggestion(place)).svg()}"/>
     }
     if culprit is some(place) and places.has(place) {
-      <Lure place={place} from={Point.of(answer)} to={Point.of(puzzle.suggestion(place))}/>
+      if blame.pull(puzzle.suggestion(place), puzzle.motion, answer) > 0 {
+        <Lure place={place} from={Point.of(answer)} to={Point.of(puzzle.suggestion(place))}/>
+      } else {
+        <Gap puzzle={puzzle} place={place} answer={answer}/>
+      }
     }
     for place in places {
       <Tag place={place} at={Point.of(puzzle.suggestion(place))} scale={0.45}/>
@@ -86,5 +91,22 @@ view Lure(place: Place, from: Point, to: Point) {
   <g class="lure ink-{place}">
     <path d="M {from.svg()} L {to.svg()}"/>
     <circle cx={to.x} cy={to.y} r="10"/>
+  </g>
+}
+
+// A slot's line runs down the middle of its band, and the gap goes square to it from the player's
+// arrow. The line isn't cropped to the disc, since they may meet outside it.
+view Gap(puzzle: Puzzle, place: Place, answer: Arrow) {
+  live slot = puzzle.slots[place]
+  live shortfall = on_dial(@slot.reading(puzzle.motion.minus(answer)))
+  live foot = Point.of(answer) + polar(F64(@slot.across), @shortfall)
+
+  <g class="gap ink-{place}">
+    <path
+      class="line"
+      transform={band_placement(puzzle, place)}
+      d="M {-top_speed} 0 H {top_speed}"
+    />
+    <path class="span" d="M {Point.of(answer).svg()} L {@foot.svg()}"/>
   </g>
 }

@@ -79,17 +79,24 @@ view Blame(round: Round, answer: Arrow, culprit: Place?) {
   if culprit is some(place) {
     <p class="blame ink-{place}">
       <strong>"Slot {letter(place)} misled you most."</strong>
-      " It suggested {wording.velocity(round.puzzle.suggestion(place))}, "
-      "and drew you {blame.pull_of(round, place, answer)}% of the way there."
+      " {charge(round, place, answer)}"
     </p>
   } else {
     <p class="blame">
       <strong>"No slot misled you."</strong>
-      if answer == round.puzzle.motion {
-        " You saw through every one of them."
-      } else {
-        " Your arrow is no nearer to any of their suggestions than the truth is."
-      }
+      " You saw through every one of them."
     </p>
   }
+}
+
+fn charge(round: Round, place: Place, answer: Arrow) -> Text {
+  pull = blame.pull_of(round, place, answer)
+  if pull > 0 {
+    return "It suggested {wording.velocity(round.puzzle.suggestion(place))}, "
+      + "and drew you {pull}% of the way there."
+  }
+
+  slot = round.puzzle.slots[place]
+  "Its stripes cross {wording.stripe_speed(slot.stripe_speed(round.puzzle.motion))}, "
+    + "but your arrow would move them {wording.stripe_speed(slot.stripe_speed(answer))}."
 }

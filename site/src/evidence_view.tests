@@ -75,15 +75,23 @@ test "the slot that misled the player most is named, and marked on the diagram" 
   expect numbers_in(tab, ".lure.ink-5 path", "d") == [40.0, -10.0, 53.0, 63.0]
 }
 
-test "no slot is blamed for an exact answer, or for one that strays away from them all" {
-  (x, y, excuse) = each(
-    (32, -57, "You saw through every one of them."),
-    (52, -72, "Your arrow is no nearer to any of their suggestions than the truth is."),
-  )
+test "no slot is blamed for an exact answer" {
   tab = open_game()
-  answer(tab, x, y)
+  answer(tab, 32, -57)
   wait(2s)
-  expect text_of(tab, ".blame") == "No slot misled you. {excuse}" and tab.count(css(".lure")) == 0
+  expect text_of(tab, ".blame") == "No slot misled you. You saw through every one of them."
+  expect tab.count(css(".lure, .gap")) == 0
+}
+
+// This would move F's stripes at 63.7, G's at 85.4 and C's at 49.9.
+test "an answer that strays away from every suggestion still has a slot blamed" {
+  tab = open_game()
+  answer(tab, 52, -72)
+  wait(2s)
+  expect text_of(tab, ".blame")
+    == "Slot F misled you most. Its stripes cross at 41 mm/s, "
+      + "but your arrow would move them at 64 mm/s."
+  expect tab.count(css(".gap.ink-5")) == 1 and tab.count(css(".lure")) == 0
 }
 
 // Game 7's first sheet slides at (32, -36). Its diagram lists C, B and F, whose stripes advance
@@ -137,6 +145,7 @@ test "the diagram marks the gap from the arrow's tip to that slot's line, once i
   tab = blame_in_game_7(65, -75)
   gap = numbers_in(tab, ".gap.ink-2 .span", "d")
   expect gap[..2] == [65.0, -75.0] and gap[2].is_near(39.86, 0.02) and gap[3].is_near(-31.46, 0.02)
+  expect numbers_in(tab, ".gap .line", "transform") == numbers_in(tab, ".band.ink-2", "transform")
   expect tab.count(css(".lure")) == 0
 
   tab.click("At first 31,417")

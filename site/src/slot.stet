@@ -25,6 +25,18 @@ pub fn Slot.heading(self) -> Angle { angle.turn(@across, @lean) }
 // Movement along the stripes leaves no trace, so this is all that the slot shows of the motion.
 pub fn Slot.reading(self, motion: Vector) -> Int { angle.unit(@across).dot(motion) }
 
+// The reading in whole millimetres a second. It's negative if the stripes would go backward.
+pub fn Slot.stripe_speed(self, motion: Vector) -> Int {
+  // It's the nearest whole number, and a half goes away from zero.
+  spec square = angle.unit(@across)
+  spec exact = square.x * motion.x + square.y * motion.y
+  claim (1000 * result - exact).abs() <= 500
+  claim if (1000 * result - exact).abs() == 500 { (1000 * result).abs() > exact.abs() }
+
+  size = nearest(@reading(motion).abs(), angle.unit_length)
+  if @reading(motion) < 0 { -size } else { size }
+}
+
 // Whether the stripes advance at a third of the sheet's speed or more. Their width follows their
 // speed, so this also keeps them wide enough to see.
 pub fn Slot.advances_clearly(self, motion: Vector) -> Bool {

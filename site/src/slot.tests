@@ -18,6 +18,10 @@ test "a slot can't tell its suggestion from the truth" (slot: Slot, x: i8, y: i8
   expect (slot.reading(slot.suggestion(motion)) - slot.reading(motion)).abs() < 710
 }
 
+test "the stripes' speed is rounded with halves away from zero" {
+  expect [5, 1, -1, -5].map(x => Slot { across: 30 }.stripe_speed(Vector { x })) == [3, 1, -1, -3]
+}
+
 test "stripes that face opposite ways aren't different" {
   expect are_clearly_different(Slot { across: 350 }, Slot { across: 30 })
   expect not are_clearly_different(Slot { across: 350 }, Slot { across: 20 })

@@ -22,6 +22,11 @@ pub fn velocity(motion: Vector) -> Text {
   "{motion.length()} mm/s at {Point.of(motion).bearing().round().to_int_clamped() % 360}°"
 }
 
+pub fn stripe_speed(speed: Int) -> Text {
+  if speed < 0 { "backward at {-speed} mm/s" } else { "at {speed} mm/s" }
+}
+
+expect [-1, 0, 1].map(stripe_speed) == ["backward at 1 mm/s", "at 0 mm/s", "at 1 mm/s"]
 expect velocity(Vector { x: -30, y: 40 }) == "50 mm/s at 217°"
 expect velocity(Vector { y: -7 }) == "7 mm/s at 0°"
 expect [-2, -1, 0, 1].map(points) == ["−2 points", "−1 point", "0 points", "1 point"]
