@@ -151,3 +151,16 @@ test "the diagram marks the gap from the arrow's tip to that slot's line, once i
   tab.click("At first 31,417")
   expect tab.count(css(".gap")) == 0
 }
+
+// The second sheet slides at (-55, 7), and round slot A suggests (-55, 10), which is 55.9 long.
+test "a round slot's suggestion isn't printed as faster than the sheet, in game 36" {
+  tab = open_game(number: 36)
+  answer(tab, 5, 0)
+  tab.click("Next window")
+  buy(tab, "A")
+  answer(tab, -55, 12)
+  wait(2s)
+  expect text_of(tab, ".legend .truth") == "The sheet: 55 mm/s at 263°"
+  expect text_of(tab, "figcaption").starts_with("Slot A suggested 55 mm/s at 260°,")
+  expect text_of(tab, ".blame").starts_with("Slot A misled you most. It suggested 55 mm/s at 260°,")
+}
