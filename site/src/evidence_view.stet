@@ -63,8 +63,8 @@ pub view Evidence(round: Round, answer: Arrow) {
 fn caption(round: Round, latest: Place?) -> Text {
   place = latest
     else return "Before you look through a slot, any arrow on the dial could be the true one."
-  "Slot {letter(place)} suggested {wording.velocity(round.puzzle.suggestion(place))}, "
-    + "but it fits any arrow that ends in its band."
+  suggestion = wording.suggestion(round.puzzle.slots[place], round.puzzle.motion)
+  "Slot {letter(place)} suggested {suggestion}, but it fits any arrow that ends in its band."
 }
 
 view StepName(place: Place?) {
@@ -90,13 +90,12 @@ view Blame(round: Round, answer: Arrow, culprit: Place?) {
 }
 
 fn charge(round: Round, place: Place, answer: Arrow) -> Text {
+  (slot, truth) = (round.puzzle.slots[place], round.puzzle.motion)
   pull = blame.pull_of(round, place, answer)
   if pull > 0 {
-    return "It suggested {wording.velocity(round.puzzle.suggestion(place))}, "
-      + "and drew you {pull}% of the way there."
+    return "It suggested {wording.suggestion(slot, truth)}, and drew you {pull}% of the way there."
   }
 
-  slot = round.puzzle.slots[place]
-  "Its stripes cross {wording.stripe_speed(slot.stripe_speed(round.puzzle.motion))}, "
+  "Its stripes cross {wording.stripe_speed(slot.stripe_speed(truth))}, "
     + "but your arrow would move them {wording.stripe_speed(slot.stripe_speed(answer))}."
 }

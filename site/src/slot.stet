@@ -62,6 +62,16 @@ pub fn Slot.suggestion(self, motion: Vector) -> Vector {
   tip
 }
 
+// The speed that's printed for the suggestion.
+pub fn Slot.suggested_speed(self, motion: Vector) -> Int {
+  // A round slot never looks faster than the sheet. Otherwise it's the suggestion's own length.
+  spec length = @suggestion(motion).length()
+  claim if @lean == 0 { result <= motion.length() }
+  claim result == length or (@lean == 0 and result == motion.length() < length)
+
+  @suggestion(motion).length()
+}
+
 fn nearest(numerator: Int, denominator: Int) -> Int {
   claim if denominator > 0 { 2 * (result * denominator - numerator).abs() <= denominator }
 

@@ -1,6 +1,7 @@
 // How the page words its numbers.
 import ./level { Level }
 import ./point { Point }
+import ./slot { Slot }
 import ./vector { Vector }
 
 // With a true minus sign, which is wider than a hyphen.
@@ -18,8 +19,14 @@ pub fn miss(distance: Int) -> Text {
 
 pub fn window_count(level: Level) -> Text { "Window {Int(level) + 1} of {Level.all.size}" }
 
-pub fn velocity(motion: Vector) -> Text {
-  "{motion.length()} mm/s at {Point.of(motion).bearing().round().to_int_clamped() % 360}°"
+pub fn velocity(motion: Vector) -> Text { speed_toward(motion.length(), motion) }
+
+pub fn suggestion(slot: Slot, motion: Vector) -> Text {
+  speed_toward(slot.suggested_speed(motion), slot.suggestion(motion))
+}
+
+fn speed_toward(speed: Int, direction: Vector) -> Text {
+  "{speed} mm/s at {Point.of(direction).bearing().round().to_int_clamped() % 360}°"
 }
 
 pub fn stripe_speed(speed: Int) -> Text {
