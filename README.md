@@ -63,6 +63,10 @@ The proofs are about the rules' code, and don't rule out a panic. They stop at t
 - Proved: a slot is blamed just when the arrow earned less than 10, it's an open one, and no open slot has a higher percentage. If they're all 0, it's the first with the largest difference between those two speeds, rounded as above. A finished game's bill says "None" just where the aim is 10.
 - Only tested: that the diagram and the bill name that slot, the words, and the marks on the diagram.
 
+**No round slot's suggestion is printed as faster than the sheet.** Where rounding its tip would make it so, it's given the sheet's speed.
+- Proved: that, and that every other suggestion's speed is its rounded length.
+- Only tested: that the diagram's caption and the blame print that speed.
+
 **Each slot's band** holds the arrows that would move its stripes within 15% of their real speed.
 - Proved: just those arrows fit, and the width that the diagram is given holds just those. So the true motion always fits, and an arrow that would stop or reverse a slot's stripes never does.
 - Proved: each count is of the dial's arrows that lie in all of the bands so far. The counts never rise, and never reach zero.

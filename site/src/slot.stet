@@ -62,14 +62,16 @@ pub fn Slot.suggestion(self, motion: Vector) -> Vector {
   tip
 }
 
-// The speed that's printed for the suggestion.
+// The speed that's printed for the suggestion. Rounding its tip can lengthen it, which mustn't take
+// a round slot's past the sheet's.
 pub fn Slot.suggested_speed(self, motion: Vector) -> Int {
   // A round slot never looks faster than the sheet. Otherwise it's the suggestion's own length.
   spec length = @suggestion(motion).length()
   claim if @lean == 0 { result <= motion.length() }
   claim result == length or (@lean == 0 and result == motion.length() < length)
 
-  @suggestion(motion).length()
+  speed = @suggestion(motion).length()
+  if @shape() == :round { min(speed, motion.length()) } else { speed }
 }
 
 fn nearest(numerator: Int, denominator: Int) -> Int {
