@@ -133,6 +133,20 @@ async function openTab(browser, address, zoom) {
       await send("Input.dispatchMouseEvent", { type, x, y, button, buttons: Number(isHeld), clickCount: 1 })
     },
 
+    // Presses and lets go at a point on the screen. `count` is 2 for a double click's second half,
+    // and `time` is when the page is told that it happened.
+    async press({ x, y }, { isFinger, count, time }) {
+      const timestamp = time / 1000
+      if (isFinger) {
+        await send("Input.dispatchTouchEvent", { type: "touchStart", touchPoints: [{ x, y }], timestamp })
+        await send("Input.dispatchTouchEvent", { type: "touchEnd", touchPoints: [], timestamp })
+      } else {
+        for (const type of ["mousePressed", "mouseReleased"]) {
+          await send("Input.dispatchMouseEvent", { type, x, y, button: "left", clickCount: count, timestamp })
+        }
+      }
+    },
+
     // Takes a picture after each step, and names the places in an element where they differ at
     // all. If the element is taller than the screen, it does that for each screenful.
     async changes(selector, steps) {

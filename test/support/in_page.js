@@ -15,6 +15,8 @@
     return find()
   }
 
+  const control = label => until(() => all("button, a").find(one => !one.disabled && labelOf(one) === label))
+
   // Lets the page draw, and skips to the end of any fade or shutter that's under way, unless
   // those are being held.
   async function settle() {
@@ -88,11 +90,23 @@
     },
 
     async click(label) {
-      const isIt = button => !button.disabled && labelOf(button) === label
-      const button = await until(() => all("button").find(isIt))
-      button.click()
+      (await control(label)).click()
       await settle()
     },
+
+    // Scrolls a control into sight, and says where it is.
+    async middleOf(label) {
+      const found = await control(label)
+      found.scrollIntoView({ block: "nearest", behavior: "instant" })
+      await settle()
+      const { x, y, width, height } = found.getBoundingClientRect()
+      return { x: x + width / 2, y: y + height / 2 }
+    },
+
+    // A point just to the right of the help, which is over the dial on a wide screen.
+    besideHelp: () => ({ x: all("dialog")[0].getBoundingClientRect().right + 5, y: innerHeight * 0.6 }),
+
+    selection: () => getSelection().toString(),
 
     async pressOnDial(key, times) {
       for (let i = 0; i < times; i++) {
