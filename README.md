@@ -72,6 +72,9 @@ The proofs are about the rules' code, and don't rule out a panic. They stop at t
 - Proved: each count is of the dial's arrows that lie in all of the bands so far. The counts never rise, and never reach zero.
 - Only tested: that no arrow is counted twice, and drawing the bands.
 
+**The second half of a double click or tap does nothing** to what the first half put under it. The dial takes no press within half a second and 40 pixels of a click on a button, a link or the help's backdrop. None of this is proved.
+- test/second_press_does_nothing.mjs plays a whole game with each such press doubled, by mouse and by finger, on four screens.
+
 **A number always deals the same game.** Saved moves and shared links depend on that.
 - Only tested: game.tests has a digest of all five windows of all 9,999 games. If it fails, a change has altered old games. It runs as native code, and test/deals_match_in_javascript.sh runs it again as the page does.
 - Page tests reopen two games from moves as the page first saved them, and play on. Those versions saved in an area that a crash can undo. The page starts from what's there and never writes to it, so an older version wouldn't see later moves.

@@ -17,15 +17,17 @@ async function state(tab) {
 async function playDoubled(tab, isFinger) {
   const faults = []
 
-  // The presses are dated a quarter of a second apart, however slow this machine is. A finger
-  // doesn't come down in quite the same place twice.
+  // To the page, the presses are a quarter of a second apart, however slow this machine is. A
+  // finger doesn't come down in quite the same place twice.
   async function pressTwice(name, { x, y }) {
     const before = await state(tab), time = Date.now()
+    await tab.call("holdTimers", true)
     await tab.press({ x, y }, { isFinger, count: 1, time: time - 250 })
     const once = await state(tab)
     notDeepEqual(once, before, `${name} did nothing`)
     await tab.press({ x, y: isFinger ? y - 10 : y }, { isFinger, count: 2, time })
     const twice = await state(tab)
+    await tab.call("holdTimers", false)
     if (twice !== once) faults.push(`${name}: "${once}" became "${twice}"`)
     await sleep(800)  // So that the next press isn't taken for a third.
   }

@@ -5,6 +5,7 @@ import ./bill_view { Bill }
 import ./help_view { Help }
 import ./level { Level }
 import ./round_view { RoundScreen }
+import ./second_press
 import ./session
 import ./wording { signed }
 

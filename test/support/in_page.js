@@ -6,6 +6,12 @@
   const nextFrame = () => new Promise(realFrame)
   window.requestAnimationFrame = callback => realFrame(() => callback(now))
 
+  // A timer that comes due while timers are held waits until they're let go.
+  let timersHeld = Promise.withResolvers()
+  timersHeld.resolve()
+  const realTimeout = setTimeout.bind(window)
+  window.setTimeout = (callback, ms) => realTimeout(() => timersHeld.promise.then(callback), ms)
+
   const all = selector => [...document.querySelectorAll(selector)]
   const labelOf = element => element.ariaLabel ?? element.textContent
   const dye = document.createElement("style")
@@ -128,6 +134,11 @@
     async holdFades(isOn) {
       holdsFades = isOn
       await settle()
+    },
+
+    holdTimers(isOn) {
+      if (isOn) timersHeld = Promise.withResolvers()
+      else timersHeld.resolve()
     },
 
     addStyle(css) {
