@@ -1,4 +1,4 @@
-import test_tabs { BrowserTab, TabStorageArea, css, open_blank_tab, open_tab, wait }
+import test_tabs { BrowserTab, TabStorageArea, css, open_blank_tab, open_tab, role, wait }
 import ./page_helpers { answer, buy, open_game, shift_of, text_of }
 import ./sheet
 
@@ -34,6 +34,50 @@ test "today's game goes by the player's own date, and stays past midnight" {
   expect text_of(tab, ".score") == "Score −1"
   tab.reload()
   expect text_of(tab, ".score") == "Score 0"
+}
+
+const todays_link = "Play today's game"
+
+fn pass_time(tab: BrowserTab, time: Duration) {
+  tab.hide()
+  wait(time)
+  tab.show()
+}
+
+// Opens the page at 23:50 on day 60.
+fn open_late(address: Str) -> BrowserTab {
+  tab = open_blank_tab()
+  wait(14h + 50m)
+  tab.visit(address)
+  tab.set_frame_rate(2)
+  tab
+}
+
+fn standing(tab: BrowserTab) -> Text { text_of(tab, ".game-name, .score, .slot.open") }
+
+test "a game with a move in it outlasts midnight and a reload, and offers today's" {
+  tab = open_late("/")
+  buy(tab, "A")
+  expect tab.address() == "/?game=60" and tab.count(role(:link)) == 0
+  open = text_of(tab, ".slot.open")
+
+  pass_time(tab, 20m)
+  expect standing(tab) == "Game 60 | Score −1 | {open}" and tab.is_visible(todays_link)
+  tab.reload()
+  expect standing(tab) == "Game 60 | Score −1 | {open}" and tab.address() == "/?game=60"
+
+  tab.click(todays_link)
+  expect standing(tab) == "Today’s game | Score 0 | A | B | D" and tab.address() == "/?game=61"
+  expect not tab.is_visible(todays_link)
+}
+
+test "putting the number in the address adds no step for Back" {
+  tab = open_game(number: 7)
+  tab.visit("/")
+  buy(tab, "A")
+  expect tab.address() == "/?game=60"
+  tab.back()
+  expect tab.address() == "/?game=7"
 }
 
 test "a reload doesn't refund a slot, or take back an answer" {
