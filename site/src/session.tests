@@ -80,6 +80,52 @@ test "putting the number in the address adds no step for Back" {
   expect tab.address() == "/?game=7"
 }
 
+// The ways that the game on screen can come to have a move in it.
+type Start = bought | answered | in_another_tab | before_opening
+
+test "however a game came by a move, and whatever the address was, no reload takes it away" {
+  set_time_limit(120s)
+
+  (address, start) = (each("/", "/?game=0", "/?from=friend", "/?game=7"), each(Start.all))
+  is_past_midnight = each(false, true)
+  played = if address == "/?game=7" { 7 } else { 60 }
+  diary = "\{\"games\":[[{played},[\{\"buy\":0\}]]]\}"
+
+  tab = open_late(address)
+  if start == :before_opening {
+    tab.store(:unsent, "diary", diary, is_heard: false)
+    tab.reload()
+  }
+
+  if is_past_midnight { pass_time(tab, 20m) }
+  match start {
+    :bought => buy(tab, "A")
+    :answered => answer(tab, 5, 0)
+    :in_another_tab => tab.store(:unsent, "diary", diary)
+    :before_opening => {}
+  }
+
+  before = text_of(tab, ".score, .slot.open, h2")
+  pass_time(tab, 20m)
+  tab.reload()
+  expect text_of(tab, ".score, .slot.open, h2") == before and tab.address() == "/?game={played}"
+}
+
+test "an open page keeps its game, and is never a minute out about whether that's today's" {
+  (address, played) = each(("/", 60), ("/?game=60", 60), ("/?game=61", 61), ("/?game=7", 7))
+  tab = open_late(address)
+  board = tab.attribute(css(".face"), "d")
+
+  // These are at 23:59 on day 60, and just before 00:01 on each of the next two.
+  for (time, today) in [(9m, 60), (110s, 61), (24h, 62)] {
+    pass_time(tab, time)
+    name = if played == today { "Today’s game" } else { "Game {played}" }
+    expect text_of(tab, ".game-name") == name and tab.is_visible(todays_link) == (played != today)
+    expect played == today or tab.attribute(todays_link, "href") == "?game={today}"
+    expect tab.attribute(css(".face"), "d") == board and tab.address() == address
+  }
+}
+
 test "a reload doesn't refund a slot, or take back an answer" {
   tab = open_game()
   buy(tab, "A")
