@@ -20,7 +20,6 @@ It's written in Stet, whose pages are experimental, and has only been tried in C
 
 The spec doesn't settle these, so they're as they were built.
 
-- **Should a daily game outlast a reload after midnight?** Now the reload deals the new day's game. Yesterday's moves are kept at `?game=N`, but N isn't shown until the bill. The address could take the number at the first move, and the page would then need a link to today's game.
 - **Should an arrow be kept before the board is lifted?** Now a reload clears it, though the slots that were bought stay open.
 - **Should the window shrink on a short screen?** On a small phone, or one that's held sideways, the player has to scroll between the window and the dial, and may miss the board lifting.
 
@@ -71,6 +70,9 @@ The proofs are about the rules' code, and don't rule out a panic. They stop at t
 - Proved: just those arrows fit, and the width that the diagram is given holds just those. So the true motion always fits, and an arrow that would stop or reverse a slot's stripes never does.
 - Proved: each count is of the dial's arrows that lie in all of the bands so far. The counts never rise, and never reach zero.
 - Only tested: that no arrow is counted twice, and drawing the bands.
+
+**No reload takes away a game that has a move in it.** Once the game on screen has one, the address gets its number, with no extra step for Back. A game that isn't today's offers the link "Play today's game". A page that's left open over midnight keeps its game, and within a minute stops calling it today's and offers the link. None of this is proved.
+- Page tests reload after midnight, for each way that a game can come by a move, and leave a page open for two midnights.
 
 **The second half of a double click or tap does nothing** to what the first half put under it. The dial takes no press within half a second and 40 pixels of a click on a button, a link or the help's backdrop. None of this is proved.
 - test/second_press_does_nothing.mjs plays a whole game with each such press doubled, by mouse and by finger, on four screens.

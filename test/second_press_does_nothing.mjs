@@ -10,7 +10,7 @@ const screens = [[320, 550], [568, 320], [844, 390], [1366, 650]]
 
 async function state(tab) {
   await tab.call("wait", 1)
-  const shown = await tab.call("labels", ".eyebrow, h2, .reading, .slot.open, .score, .sill button")
+  const shown = await tab.call("labels", ".game-name, .eyebrow, h2, .reading, .slot.open, .score, .sill button")
   return [...shown, await tab.call("selection")].join(" | ")
 }
 
@@ -45,6 +45,11 @@ async function playDoubled(tab, isFinger) {
     await double(next)
   }
   await double("Play another game")
+
+  // One of these two isn't today's.
+  await tab.visit("/?game=1")
+  if ((await tab.call("labels", ".today")).length === 0) await tab.visit("/?game=2")
+  await double("Play today's game")
   deepEqual(faults, [])
 }
 

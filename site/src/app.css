@@ -18,14 +18,32 @@ h1 {
 .game-name, .score { margin: 0; color: #c5cbd8; white-space: nowrap }
 .score strong { color: var(--cloth); font: 700 1.5em var(--font-heading); font-variant-numeric: lining-nums }
 
+.today { color: var(--brass); text-decoration: underline; white-space: nowrap }
+
 .how { border: 1px solid #56627a; background: none; color: var(--cloth); box-shadow: none }
 .how:hover { background: #ffffff1a }
-.how:focus-visible { outline: 2px solid var(--brass) }
+:is(.how, .today):focus-visible { outline: 2px solid var(--brass) }
 
 @media (width < 44rem) {
   .sign { padding-block: 0.35rem 0.45rem }
   .game-name, .how span { display: none }
   .sign .pole { width: 14px; height: 36px; border-block-width: 4px }
+}
+
+/* An upright phone needs a second row, for the link. */
+@media (width < 34rem) {
+  .sign {
+    display: grid;
+    grid-template: "pole title title how" "pole today score how" / auto 1fr auto auto;
+    row-gap: 0;
+    padding-block: 0.15rem 0.2rem;
+  }
+
+  .pole { grid-area: pole }
+  h1 { grid-area: title; font-size: min(1.05rem, 4.7vw) }
+  .today { grid-area: today; justify-self: start; font-size: 0.87rem }
+  .score { grid-area: score; line-height: 1.1 }
+  .how { grid-area: how }
 }
 
 .pole {

@@ -39,9 +39,12 @@ view Sign() {
   <header class="sign">
     <div class="pole" aria-hidden="true"></div>
     <h1>"Behind the Barber’s Window"</h1>
-    <p class="game-name">
-      if session.number == session.todays_number { "Today’s game" } else { "Game {session.number}" }
-    </p>
+    if session.number == session.todays_number {
+      <p class="game-name">"Today’s game"</p>
+    } else {
+      <a class="today" href="?game={session.todays_number}">"Play today's game"</a>
+      <p class="game-name">"Game {session.number}"</p>
+    }
     <p class="score">"Score " <strong>{signed(session.game.total())}</strong></p>
     <button class="how" aria-label="How it works" on.click={@shows_help = true}>
       <Icon name={icons.circle_question_mark}/><span>"How it works"</span>

@@ -79,8 +79,7 @@ test "another game starts from nothing, and Back returns to the bill" {
   expect text_of(tab, ".total") == "33 of 50 points"
 }
 
-// This is the one way to go from a window of one game straight to the same window of another.
-test "Back to a new day's game takes nothing with it from the game that was left" {
+test "Back on the next day returns to the daily game's bill, which offers the new day's" {
   tab = open_game(number: 60)
   tab.visit("/")
   for _ in 0..5 {
@@ -93,9 +92,8 @@ test "Back to a new day's game takes nothing with it from the game that was left
   wait(24h)
   tab.show()
   tab.reload()
-  tab.press_in(css("#dial"), "up")
   tab.back()
-  expect text_of(tab, ".game-name") == "Today’s game"
-    and text_of(tab, ".eyebrow") == "Window 1 of 5"
-  expect text_of(tab, ".reading") == "No arrow yet"
+  expect text_of(tab, ".eyebrow") == "Your bill for game 60"
+  tab.click("Play today's game")
+  expect text_of(tab, ".game-name, .eyebrow") == "Today’s game | Window 1 of 5"
 }

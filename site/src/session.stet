@@ -7,8 +7,11 @@ import ./dealer { GameNumber }
 import ./diary { Diary }
 import ./game { Move }
 
-// This is read once, so that midnight doesn't take a game away in the middle.
 pub var todays_number = dealer.number_for(today())
+
+// This stands in if the address has no number. It's read once, so that midnight doesn't take a game
+// away in the middle.
+var first_days_number = dealer.number_for(today())
 
 // Only the `:unsent` area outlasts a crash of the browser. Earlier versions of the page saved in
 // `:local`, so the diary starts from what's there, and leaves that as it is.
@@ -16,8 +19,23 @@ live earlier = storage.slot("diary", Diary())
 live saved = storage.slot("diary", @earlier.value, area: :unsent)
 live moves = @saved.value.moves_of(@number)
 
-pub live number: GameNumber = number_in_address() else @todays_number
+pub live number: GameNumber = number_in_address() else @first_days_number
 pub live game = game.replay(@number, @moves)
+
+// One sleep until midnight would be late if the device slept too, or its clock were changed.
+task follow_the_date {
+  loop {
+    await sleep(20s)
+    @todays_number = dealer.number_for(today())
+  }
+}
+
+// A reload on a later day then finds the same game, even if its moves were made in another tab.
+task put_number_in_address {
+  run while not @moves.is_empty() and number_in_address() is none
+
+  router.replace("?game={@number}")
+}
 
 fn today() -> time.Date { locale.local_date(Clock.now()) else time.date(Clock.now()) }
 

@@ -33,7 +33,7 @@ test "today's game goes by the player's own date, and stays past midnight" {
   tab.show()
   expect text_of(tab, ".score") == "Score −1"
   tab.reload()
-  expect text_of(tab, ".score") == "Score 0"
+  expect text_of(tab, ".score") == "Score −1" and tab.address() == "/?game=59"
 }
 
 const todays_link = "Play today's game"
@@ -69,6 +69,24 @@ test "a game with a move in it outlasts midnight and a reload, and offers today'
   tab.click(todays_link)
   expect standing(tab) == "Today’s game | Score 0 | A | B | D" and tab.address() == "/?game=61"
   expect not tab.is_visible(todays_link)
+}
+
+test "a game that has no move in it gives way to the new day's, at a reload" {
+  tab = open_late("/")
+  pass_time(tab, 20m)
+  tab.reload()
+  expect standing(tab) == "Today’s game | Score 0 | A | B | D" and tab.address() == "/"
+}
+
+test "today's game takes nothing with it from the one that was left, nor brings anything Back" {
+  tab = open_game(number: 7)
+  tab.resize(320, 550)
+  tab.press_in(css("#dial"), "up")
+  tab.click(todays_link)
+  expect tab.address() == "/?game=60" and text_of(tab, ".reading") == "No arrow yet"
+  tab.press_in(css("#dial"), "up")
+  tab.back()
+  expect tab.address() == "/?game=7" and text_of(tab, ".reading") == "No arrow yet"
 }
 
 test "putting the number in the address adds no step for Back" {
