@@ -1,5 +1,5 @@
-import test_tabs { BrowserTab, css }
-import ./page_helpers { answer, open_game }
+import test_tabs { BrowserTab, css, wait }
+import ./page_helpers { answer, open_game, save_game_7, small_screens }
 
 with test_tabs
 
@@ -28,6 +28,34 @@ test "the window, the dial and the button are in sight together, in every round"
 
   expect tab.is_visible("Floor sweeper") and not tab.overflows_horizontally(css("html"))
   expect not tab.overflows_horizontally(css(".items"))
+}
+
+test "on a small screen, all that's needed to aim is in sight, and so is the board as it lifts" {
+  set_time_limit(120s)
+
+  (width, height) = each(small_screens)
+  tab = open_game(number: 7)
+  tab.set_frame_rate(4)
+  tab.resize(width, height)
+  for finished in 0..5 {
+    save_game_7(tab, List.filled(finished, `{"answer":{"x":5,"y":0}},"go_on"`))
+    for target in [css(".glass"), css("#dial"), css(".score"), "Lift the board"] {
+      expect (finished, target, is_in_sight(tab, target, height)) == (finished, target, true)
+    }
+
+    expect tab.bounding_box(css(".glass")).width >= 200.0
+    expect tab.bounding_box(css(".disc")).width >= 140.0
+  }
+
+  tab.press_in(css("#dial"), "up")
+  tab.scroll_by(css("#dial"), 0.0, 5000.0)
+  tab.press("enter")
+  for _ in 0..5 {
+    wait(250ms)
+    expect is_in_sight(tab, css(".glass"), height)
+  }
+
+  expect tab.is_visible("Next window")
 }
 
 test "nothing that a person presses makes the page panic" {
