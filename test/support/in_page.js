@@ -112,6 +112,24 @@
     // A point just to the right of the help, which is over the dial on a wide screen.
     besideHelp: () => ({ x: all("dialog")[0].getBoundingClientRect().right + 5, y: innerHeight * 0.6 }),
 
+    // Whether there's a match, and the whole of each one is on the screen.
+    isInSight(selector) {
+      const boxes = all(selector).map(element => element.getBoundingClientRect())
+      return boxes.length > 0 && boxes.every(({ left, top, right, bottom, width }) =>
+        width > 0 && left >= 0 && top >= 0 && right <= innerWidth && bottom <= innerHeight)
+    },
+
+    widthOf: selector => all(selector)[0].getBoundingClientRect().width,
+
+    // In the page's pixels, for text in an <svg>.
+    smallestType: selector => Math.min(...all(selector).map(text =>
+      parseFloat(getComputedStyle(text).fontSize) * text.getScreenCTM().a)),
+
+    async scrollToEnd() {
+      scrollTo({ top: document.documentElement.scrollHeight, behavior: "instant" })
+      await settle()
+    },
+
     selection: () => getSelection().toString(),
 
     async pressOnDial(key, times) {

@@ -1,0 +1,78 @@
+#!/usr/bin/env node
+// Measures each window on many screens. A page test takes too long over each, and can't tell what
+// size an <svg> draws its type at.
+import { deepEqual } from "node:assert/strict"
+import { describe, test } from "node:test"
+import { withTab } from "./support/chromium.mjs"
+
+// A layout is tightest where it starts or ends, so these have both sides of each breakpoint.
+const widths = [320, 375, 543, 544, 568, 639, 640, 703, 704, 844, 991, 992, 1366, 2560]
+const heights = [320, 390, 543, 544, 550, 639, 640, 703, 704, 850, 1440]
+
+const screens = widths.flatMap(width => heights.map(height => [width, height]))
+  .filter(([width, height]) => height >= 550 || width >= 568)
+
+async function faultsOf(tab, { inSight, leastWidths }) {
+  const faults = []
+  for (const selector of inSight) {
+    if (!await tab.call("isInSight", selector)) faults.push(`${selector} is out of sight`)
+  }
+  for (const [selector, least] of Object.entries(leastWidths)) {
+    const width = await tab.call("widthOf", selector)
+    if (width < least) faults.push(`${selector} is ${width} wide`)
+  }
+  const type = await tab.call("smallestType", "figure svg text")
+  if (type < 10) faults.push(`the type is ${type} high`)
+  return faults
+}
+
+const aiming = {
+  inSight: [".glass", "#dial", "#dial text", ".score", ".paper .primary", ".today"],
+  leastWidths: { ".glass": 200, ".disc": 140 },
+}
+
+// The score is at its widest, since every slot is bought and the arrows are poor.
+async function playTo(tab, window) {
+  await tab.visit("/?game=7")
+  if ((await tab.call("labels", ".today")).length === 0) await tab.visit("/?game=8")
+  for (let at = 1; ; at++) {
+    for (const price of await tab.call("labels", ".price")) await tab.call("click", price)
+    if (at === window) return
+    await tab.call("pressOnDial", "ArrowLeft", 20)
+    await tab.call("click", "Lift the board")
+    await tab.call("click", "Next window")
+  }
+}
+
+async function measureWindow(tab, window) {
+  const faults = []
+  async function onEach(some, moment, look) {
+    for (const [width, height] of some) {
+      await tab.resize(width, height)
+      faults.push(...(await look()).map(fault => `${moment}, ${width} by ${height}: ${fault}`))
+    }
+  }
+
+  // Each window has every screen before the arrow, and a different fifth of them after that.
+  const share = screens.filter((_, i) => i % 5 === window - 1)
+  await playTo(tab, window)
+  await onEach(screens, "with no arrow", () => faultsOf(tab, aiming))
+  await tab.call("pressOnDial", "ArrowLeft", 20)
+  await onEach(share, "with an arrow", () => faultsOf(tab, aiming))
+
+  await tab.call("click", "Lift the board")
+  await tab.call("click", (await tab.call("labels", ".step")).at(-1))
+  await onEach(share, "raising the board again", async () => {
+    await tab.call("click", "Lower the board and look again")
+    await tab.call("scrollToEnd")
+    await tab.call("click", "Raise the board")
+    return faultsOf(tab, { inSight: [".glass"], leastWidths: { ".glass": 200 } })
+  })
+  deepEqual(faults, [])
+}
+
+describe("a round fits any screen from 320 by 550, or from 568 by 320", { concurrency: 3 }, () => {
+  for (const window of [1, 2, 3, 4, 5]) {
+    test(`in window ${window}`, () => withTab({}, tab => measureWindow(tab, window)))
+  }
+})
