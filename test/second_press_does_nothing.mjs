@@ -1,7 +1,7 @@
 #!/usr/bin/env node
 // Plays a whole game with every press doubled. A page test can't look between the halves of a double
 // click, or send a double tap.
-import { deepEqual, notDeepEqual } from "node:assert/strict"
+import { equal, notEqual } from "node:assert/strict"
 import { describe, test } from "node:test"
 import { setTimeout as sleep } from "node:timers/promises"
 import { withTab } from "./support/chromium.mjs"
@@ -15,21 +15,19 @@ async function state(tab) {
 }
 
 async function playDoubled(tab, isFinger) {
-  const faults = []
-
   // To the page, the presses are a quarter of a second apart, however slow this machine is. A
   // finger doesn't come down in quite the same place twice.
   async function pressTwice(name, { x, y }) {
     const before = await state(tab), time = Date.now()
     await tab.call("holdTimers", true)
-    await tab.press({ x, y }, { isFinger, count: 1, time: time - 250 })
+    await tab.press({ x, y }, { isFinger, count: 1, time })
+    await sleep(250)
     const once = await state(tab)
-    notDeepEqual(once, before, `${name} did nothing`)
-    await tab.press({ x, y: isFinger ? y - 10 : y }, { isFinger, count: 2, time })
-    const twice = await state(tab)
+    notEqual(once, before, `${name} did nothing`)
+    await tab.press({ x, y: isFinger ? y - 10 : y }, { isFinger, count: 2, time: time + 250 })
+    equal(`${name}: ${await state(tab)}`, `${name}: ${once}`)
     await tab.call("holdTimers", false)
-    if (twice !== once) faults.push(`${name}: "${once}" became "${twice}"`)
-    await sleep(800)  // So that the next press isn't taken for a third.
+    await sleep(550)  // So that the next press isn't taken for a third.
   }
 
   const double = async label => pressTwice(label, await tab.call("middleOf", label))
@@ -50,7 +48,6 @@ async function playDoubled(tab, isFinger) {
   await tab.visit("/?game=1")
   if ((await tab.call("labels", ".today")).length === 0) await tab.visit("/?game=2")
   await double("Play today's game")
-  deepEqual(faults, [])
 }
 
 describe("the second of two quick presses does nothing to what the first brought", { concurrency: 4 }, () => {
