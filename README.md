@@ -21,7 +21,6 @@ It's written in Stet, whose pages are experimental, and has only been tried in C
 The spec doesn't settle these, so they're as they were built.
 
 - **Should an arrow be kept before the board is lifted?** Now a reload clears it, though the slots that were bought stay open.
-- **Should the window shrink on a short screen?** On a small phone, or one that's held sideways, the player has to scroll between the window and the dial, and may miss the board lifting.
 
 ## The rules, and how they're checked
 
@@ -70,6 +69,9 @@ The proofs are about the rules' code, and don't rule out a panic. They stop at t
 - Proved: just those arrows fit, and the width that the diagram is given holds just those. So the true motion always fits, and an arrow that would stop or reverse a slot's stripes never does.
 - Proved: each count is of the dial's arrows that lie in all of the bands so far. The counts never rise, and never reach zero.
 - Only tested: that no arrow is counted twice, and drawing the bands.
+
+**A round fits a small screen.** From 320 by 550 upright, or from 568 by 320 sideways, the whole board, the whole dial, the score and "Lift the board" are in sight together. The board is at least 200 pixels wide, the dial's disc 140, and the type on the dial and the diagram at least 10 high. The page scrolls the board into sight whenever it lifts. None of this is proved.
+- test/round_fits_the_screen.mjs measures all five windows on 138 screens, which include both sides of each breakpoint. That's with the usual text size, and the fonts of the machine that runs it.
 
 **No reload takes away a game that has a move in it.** Once the game on screen has one, the address gets its number, with no extra step for Back. A game that isn't today's offers the link "Play today's game". A page that's left open over midnight keeps its game, and within a minute stops calling it today's and offers the link. None of this is proved.
 - Page tests reload after midnight, for each way that a game can come by a move, and leave a page open for two midnights.

@@ -16,7 +16,7 @@
 .paper :is(h2, h3, p, figure) { margin: 0 }
 .paper :is(h2, h3) { font-family: var(--font-heading); font-weight: 700; letter-spacing: 0 }
 .paper > header { grid-area: header }
-.paper > figure { grid-area: figure; align-self: center }
+.paper > figure { grid-area: figure; align-self: center; container-type: inline-size }
 .paper > .notes { grid-area: notes; align-self: center; display: grid; gap: 0.7rem }
 .paper h2 { font-size: clamp(1.25rem, 2.3vw, 1.85rem); line-height: 1.2 }
 .paper h3 { font-size: 1.2rem; line-height: 1.2 }
@@ -46,27 +46,44 @@
 .steps li { margin: 0 }
 .steps li::marker { color: var(--red); font-weight: 700 }
 
+@media (height < 44rem) {
+  .steps { gap: 0.4rem; font-size: 0.87rem }
+}
+
 @media (width < 62rem) {
   .paper { grid-template: "header" "figure" "notes" 1fr "footer" / minmax(0, 1fr) }
-  .paper > figure { justify-self: center; width: min(100%, 24rem) }
+  .paper > figure { justify-self: center; width: min(100%, 24rem, max(250px, 90svh)) }
   .paper.aiming { grid-template: "header" "figure" "footer" "notes" 1fr / minmax(0, 1fr) }
+  .paper.aiming > figure { width: min(100%, 24rem, 100svh - 25rem) }
   .paper.aiming > footer { padding-top: 0; border: 0 }
 }
 
-/* On a phone, the dial and its button have to fit under the window, so that it stays in sight. */
-@media (width < 44rem) {
+/* On a small screen, the dial and its button come first, so that they're in sight with the window. */
+@media (width < 44rem), (width < 62rem) and (height < 44rem), (height < 40rem) {
   .paper.aiming {
-    grid-template: "figure eyebrow" "figure title" 1fr "figure footer" "hint hint" "notes notes" / minmax(0, 1.9fr) minmax(0, 1fr);
+    grid-template:
+      "figure eyebrow"
+      "figure title" minmax(min-content, 1fr)
+      "figure footer"
+      "hint hint"
+      "notes notes" / minmax(0, min(var(--dial), max(170px, 64%))) minmax(0, 1fr);
+    align-content: start;
+    align-self: start;
     gap: 0.2rem 0.5rem;
+    padding: 0.6rem;
   }
 
   .paper.aiming > header { display: contents }
+  .paper.aiming > figure { width: 100% }
   .paper.aiming .eyebrow { grid-area: eyebrow; font-size: 0.68rem; letter-spacing: 0.04em }
-  .paper.aiming h2 { grid-area: title }
+  .paper.aiming h2 { grid-area: title; font-size: clamp(1.05rem, 3.5vmin, 1.5rem) }
   .paper.aiming .hint { grid-area: hint; margin-block: 0.5rem }
-  .paper.aiming > footer { flex-direction: column; align-items: stretch; gap: 0.4rem }
-  .paper.aiming > footer .primary { padding-inline: 0.3rem; font-size: 0.95rem }
+  .paper.aiming > footer { flex-direction: column; align-items: stretch; gap: 0.4rem; padding-top: 0; border: 0 }
+  .paper.aiming > footer .primary { padding-inline: 0.2rem; font-size: 0.95rem; line-height: 1.1; white-space: normal }
   .paper.aiming > footer svg { display: none }
-  .paper.aiming :is(.stake, .reading) { font-size: 0.85rem }
+  .paper.aiming .stake { font-size: 0.85rem; line-height: 1.3 }
   .paper.aiming .stake strong { display: block }
+
+  /* This keeps to one line, so that nothing moves as the arrow is dragged. */
+  .paper.aiming .reading { font-size: min(0.85rem, 7cqw); white-space: nowrap }
 }

@@ -47,6 +47,6 @@ html, body { background: var(--night) }
     linear-gradient(#000 50%, transparent 0);
 }
 
-@media (width < 40rem) {
+@media (width < 44rem), (height < 44rem) {
   .shop::before { --stripe: 22px }
 }

@@ -1,7 +1,7 @@
 #!/usr/bin/env node
 // Measures each window on many screens. A page test takes too long over each, and can't tell what
 // size an <svg> draws its type at.
-import { deepEqual } from "node:assert/strict"
+import { deepEqual, ok } from "node:assert/strict"
 import { describe, test } from "node:test"
 import { withTab } from "./support/chromium.mjs"
 
@@ -73,6 +73,22 @@ async function measureWindow(tab, window) {
 
 describe("a round fits any screen from 320 by 550, or from 568 by 320", { concurrency: 3 }, () => {
   for (const window of [1, 2, 3, 4, 5]) {
-    test(`in window ${window}`, () => withTab({}, tab => measureWindow(tab, window)))
+    test(`in window ${window}, with a touch screen's larger buttons`, () => withTab({}, async tab => {
+      await tab.addTouchScreen()
+      await measureWindow(tab, window)
+    }))
   }
+  test("with a mouse", () => withTab({}, tab => measureWindow(tab, 3)))
 })
+
+test("the board is in sight when a reload lifts it again", () => withTab({}, async tab => {
+  await tab.resize(568, 320)
+  await tab.visit("/?game=7")
+  await tab.call("pressOnDial", "ArrowUp", 8)
+  await tab.call("click", "Lift the board")
+  await tab.call("scrollToEnd")
+  ok(!await tab.call("isInSight", ".glass"))
+  await tab.reload()
+  await tab.call("wait", 250)
+  ok(await tab.call("isInSight", ".glass"))
+}))

@@ -8,7 +8,7 @@ h1 {
   flex: 1;
   margin: 0;
   color: var(--brass);
-  font-size: clamp(1.05rem, 3.2vw, 2.2rem);
+  font-size: clamp(1.05rem, min(3.2vw, 5svh), 2.2rem);
   font-weight: 700;
   line-height: 1.1;
   letter-spacing: 0.01em;
@@ -25,8 +25,11 @@ h1 {
 :is(.how, .today):focus-visible { outline: 2px solid var(--brass) }
 
 @media (width < 44rem) {
-  .sign { padding-block: 0.35rem 0.45rem }
   .game-name, .how span { display: none }
+}
+
+@media (width < 44rem), (height < 44rem) {
+  .sign { min-height: 3.1rem; padding-block: 0.15rem 0.2rem }
   .sign .pole { width: 14px; height: 36px; border-block-width: 4px }
 }
 
@@ -36,11 +39,10 @@ h1 {
     display: grid;
     grid-template: "pole title title how" "pole today score how" / auto 1fr auto auto;
     row-gap: 0;
-    padding-block: 0.15rem 0.2rem;
   }
 
   .pole { grid-area: pole }
-  h1 { grid-area: title; font-size: min(1.05rem, 4.7vw) }
+  h1 { grid-area: title; font-size: min(1.05rem, 4.3vw) }
   .today { grid-area: today; justify-self: start; font-size: 0.87rem }
   .score { grid-area: score; line-height: 1.1 }
   .how { grid-area: how }

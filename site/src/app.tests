@@ -55,7 +55,7 @@ test "on a small screen, all that's needed to aim is in sight, and so is the boa
     expect is_in_sight(tab, css(".glass"), height)
   }
 
-  expect tab.is_visible("Next window")
+  expect tab.is_visible("See your bill")
 }
 
 test "nothing that a person presses makes the page panic" {

@@ -40,7 +40,7 @@ pub view Diagram(puzzle: Puzzle, places: List<Place>, answer: Arrow, culprit: Pl
       }
     }
     for place in places {
-      <Tag place={place} at={Point.of(puzzle.suggestion(place))} scale={0.45}/>
+      <Tag place={place} at={Point.of(puzzle.suggestion(place))} scale={0.55}/>
     }
     <ArrowMark tip={puzzle.motion} owner={:truth}/>
     <ArrowMark tip={answer} owner={:player}/>

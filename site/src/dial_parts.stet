@@ -17,19 +17,24 @@ pub view DialFace(children: view() = view() {}) {
     for speed in 25..top_speed by 25 { <circle class="ring" r={speed}/> }
     <path class="ring" d="M {-top_speed} 0 H {top_speed} M 0 {-top_speed} V {top_speed}"/>
     for degrees in 0..360 by 10 { <Tick degrees={degrees}/> }
-    <text class="speed" x="50" y="6">"50"</text>
-    <text class="speed" x="85" y="6">"100 mm/s"</text>
+    <text x="50" dy="-0.6em">"50"</text>
+    <text class="top-speed" x="96" dy="0.7em">"100 mm/s"</text>
+    for degrees in 0..360 by 90 { <Bearing degrees={degrees}/> }
   </g>
 }
 
 view Tick(degrees: Int) {
-  live label = polar(F64(degrees), rim + 12.0)
-
   <path
     class="tick"
     d="M {polar(F64(degrees), rim).svg()} L {polar(F64(degrees), rim + 3.0).svg()}"
   />
-  if degrees % 90 == 0 { <text x={@label.x} y={@label.y}>"{degrees}°"</text> }
+}
+
+// The figures at the sides are placed by their outer ends, and the others by their middles.
+view Bearing(degrees: Int) {
+  live at = polar(F64(degrees), if degrees % 180 == 0 { rim + 11.0 } else { rim + 19.0 })
+
+  <text class="bearing-{degrees}" x={@at.x} y={@at.y}>"{degrees}°"</text>
 }
 
 pub type Owner = player | truth

@@ -8,6 +8,8 @@ svg:focus-visible { outline: 2px solid var(--red) }
 .handle.waiting { fill-opacity: 0.8; animation: beckon 1s ease-in-out infinite alternate }
 .prompt { fill: var(--soot); font: italic 13px var(--font-heading); text-anchor: middle }
 
+@container (width < 205px) { .prompt { font-size: 14.5px } }
+
 @keyframes beckon { to { scale: 1.4; opacity: 0.45 } }
 
 @media (prefers-reduced-motion: reduce) {

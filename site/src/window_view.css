@@ -1,13 +1,21 @@
 .window {
+  --frame: clamp(6px, 1.1vw, 14px);
   align-self: start;
-  padding: clamp(6px, 1.1vw, 14px);
+  justify-self: center;
+  width: min(100%, var(--window, 100%));
+  padding: var(--frame);
   border-radius: 10px;
   background: linear-gradient(160deg, #7a4a2b, #4d2b18 55%, #5d361e);
   box-shadow: inset 0 0 0 1px #a56f43, 0 18px 40px #0007;
 }
 
+@media (width < 44rem), (height < 44rem) {
+  .window { --frame: 6px }
+  .sill button { padding-inline: 0.4rem; line-height: 1.15 }
+}
+
 /* The background fills any part of a pixel that's left between the board and the outline. */
-.glass { position: relative; outline: 2px solid #24130a; background: #24130a }
+.glass { position: relative; outline: 2px solid #24130a; background: #24130a; scroll-margin: var(--frame) }
 .glass > svg { display: block; width: 100% }
 
 /* On a layer of its own, the board isn't painted again, a shade differently, as the sheet moves. */
@@ -39,7 +47,7 @@
 .price:hover span, .price:focus-visible span { background: var(--brass); color: #1d1608; scale: 1.2 }
 .price:focus-visible { outline: 2px solid var(--brass) }
 
-.sill { display: flex; justify-content: space-between; gap: 0.5rem; margin-top: clamp(6px, 1.1vw, 14px) }
+.sill { display: flex; justify-content: space-between; gap: 0.5rem; margin-top: var(--frame) }
 .sill button { border: 1px solid #a56f43; background: #3a2011; color: var(--cloth); box-shadow: none }
 .sill button + button { flex-shrink: 1; white-space: normal }
 .sill button:hover { background: #24130a }

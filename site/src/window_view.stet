@@ -19,13 +19,10 @@ pub view ShopWindow(round: Round, aim: Arrow, on.buy: Place) {
   var is_paused = false
   var is_lowered_again = false
   live lights: Point? = if aim == Vector {} { none } else { @drift }
+  live is_raised = round.is_over() and not @is_lowered_again
 
   fn advance(ms: FrameMs) {
-    if round.is_over() and not @is_lowered_again {
-      @stage.raise_board(ms)
-    } else {
-      @stage.lower_board(ms)
-    }
+    if @is_raised { @stage.raise_board(ms) } else { @stage.lower_board(ms) }
 
     if @is_paused { return }
     @stage.slide(ms)
@@ -39,6 +36,17 @@ pub view ShopWindow(round: Round, aim: Arrow, on.buy: Place) {
     @is_lowered_again = false
   }
 
+  // The player may have scrolled away from the board.
+  task show_lift {
+    run while @is_raised
+
+    Window.scroll_into_view("glass")
+
+    // A reload lifts the board again, and only then puts the page back where it was scrolled to.
+    _ = await Window.next_frame()
+    Window.scroll_into_view("glass")
+  }
+
   task animate {
     var last_frame = await next_frame_ms()
     loop {
@@ -49,7 +57,7 @@ pub view ShopWindow(round: Round, aim: Arrow, on.buy: Place) {
   }
 
   <div class="window">
-    <div class="glass" tabindex="-1">
+    <div id="glass" class="glass" tabindex="-1">
       <svg
         viewBox="0 0 {board_size} {board_size}"
         role="img"

@@ -109,22 +109,27 @@ async function openTab(browser, address, zoom) {
 
   const picture = async () => (await send("Page.captureScreenshot", { optimizeForSpeed: true })).data
 
+  async function load(method, params) {
+    const loaded = browser.next("Page.loadEventFired")
+    await send(method, params)
+    await loaded
+    await call("start", zoom)
+  }
+
   return {
     call,
     picture,
-
-    async visit(path) {
-      const loaded = browser.next("Page.loadEventFired")
-      await send("Page.navigate", { url: address + path })
-      await loaded
-      await call("start", zoom)
-    },
+    visit: path => load("Page.navigate", { url: address + path }),
+    reload: () => load("Page.reload"),
 
     // In the screen's pixels, whatever the zoom.
     async resize(width, height) {
       const metrics = { width, height, deviceScaleFactor: 1, mobile: false }
       await send("Emulation.setDeviceMetricsOverride", metrics)
     },
+
+    // The page's styles then take it for a phone or a tablet.
+    addTouchScreen: () => send("Emulation.setTouchEmulationEnabled", { enabled: true }),
 
     // Sends one event from the mouse, at a point in an <svg>'s own units.
     async mouse(type, selector, point, { isHeld }) {
