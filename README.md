@@ -41,7 +41,7 @@ The proofs are about the rules' code, and don't rule out a panic. They stop at t
 **While the board is down, the sheet can be seen only through the open slots,** on any screen and at any zoom. The sheet is cropped to those slots, so none of it is there to show round the board's edge. The same goes for the ribbon in the help. None of this is proved.
 - A page test reads the crop back on every frame of a lift and a lowering. It's exactly the open slots while the board is down, and there's none otherwise.
 - test/sheet_stays_hidden.mjs dyes the sheet black and then white, and no pixel may differ at all, except in an open slot or within a pixel of its outline. It tries random games, purchases and screen sizes, at seven zooms from 25% to 500%, before the answer and with the board lowered again. As the board rises and comes down, the sheet mustn't show in any slot. Set `SEED` to try others.
-- test/only_stripes_move.mjs watches game 7 for two seconds on six screens. With no arrow drawn, only the open slots may change.
+- test/only_stripes_move.mjs watches game 7 for two seconds on eight screens. With no arrow drawn, only the open slots may change.
 
 **Each extra slot costs exactly one point.** So a window's score can be negative.
 - Proved: until the window is answered, asking for a shut slot opens it, and takes exactly one point off the game's score, whatever the answer. Asking for one that's already open, or asking after the answer, changes nothing. No other move opens a slot or lowers the score, and a window that has been answered never changes.

@@ -8,7 +8,7 @@ function watchForTwoSeconds(tab) {
   return tab.changes(".window", [0, 500, 500, 500, 500].map(ms => () => tab.call("wait", ms)))
 }
 
-const screens = [[1024, 768], [412, 850], [1536, 730], [844, 390], [1366, 768], [390, 780]]
+const screens = [[1024, 768], [412, 850], [1536, 730], [844, 390], [1366, 768], [390, 780], [320, 550], [568, 320]]
 
 for (const [width, height] of screens) {
   test(`only the open slots change at ${width} by ${height}`, () => withTab({}, async tab => {

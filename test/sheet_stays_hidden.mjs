@@ -25,7 +25,7 @@ async function playAWindow(tab, zoom) {
 
   // Each look is on a screen of any width, and then on a narrow one.
   async function look(moment, selector, behind, expected) {
-    const narrowest = Math.round(320 * Math.max(zoom, 1)), shortest = Math.max(390, 200 * zoom)
+    const narrowest = Math.round(320 * Math.max(zoom, 1)), shortest = Math.max(320, 200 * zoom)
     for (const widest of [1920, narrowest + 200]) {
       const width = between(narrowest, widest), height = between(shortest, 1080)
       await tab.resize(width, height)
