@@ -16,11 +16,12 @@ It's written in Stet, whose pages are experimental, and has only been tried in C
     stet test --scripts   # also runs those in test/, most of which drive Chromium
     stet release          # writes the site to site/dist
 
-## Questions for the owner
+## Limits
 
-The spec doesn't settle these, so they're as they were built.
-
-- **Should an arrow be kept before the board is lifted?** Now a reload clears it, though the slots that were bought stay open.
+- A reload clears an arrow that hasn't been submitted. The slots that were bought stay open.
+- Two tabs that save within a few milliseconds may lose a move, since the browser has no lock on that storage.
+- If a save fails, the page only gives a notice. The game goes on, but a reload loses the moves that weren't saved.
+- If what's saved is damaged, the diary of moves starts empty.
 
 ## The rules, and how they're checked
 
@@ -47,7 +48,7 @@ The proofs are about the rules' code, and don't rule out a panic. They stop at t
 - Proved: until the window is answered, asking for a shut slot opens it, and takes exactly one point off the game's score, whatever the answer. Asking for one that's already open, or asking after the answer, changes nothing. No other move opens a slot or lowers the score, and a window that has been answered never changes.
 - Proved: the score starts at 0, and is always what the arrows have earned, less the slots bought. A finished game's bill gives each window's miss, aim and slots, and adds up to that score.
 - Proved: recording a move keeps all of the earlier ones, in every game, and a game is restored by playing all of its moves in order. The compiler checks that only `session.play` writes to the browser's storage.
-- Only tested: that `session.play` records the move, so that a reload or a second tab refunds nothing. Two tabs that save within a few milliseconds may still lose one move, since the browser has no lock on that storage.
+- Only tested: that `session.play` records the move, so that a reload or a second tab refunds nothing.
 - Only tested: a tab that has fallen behind drops the move that's made in it, and catches up. It plays on from whatever moves are saved, even if they've replaced its own.
 - test/moves_outlast_a_crash.mjs kills the browser three seconds after each kind of move, and finds the move still there.
 - Only tested: the figures on the screen and in the copied result. Six whole games, including the best and the worst, are compared with a plain tally at every step.
@@ -85,7 +86,7 @@ The proofs are about the rules' code, and don't rule out a panic. They stop at t
 
 ## The code
 
-It's all in site/src. A file's tests and styles are beside it, and whole_game.tests plays the page from start to finish. The scripts in test/ that drive Chromium are in JavaScript, since a page test can't read the screen's pixels, kill the browser or leave out a mouse's event. They find Chromium by `CHROME_PATH`, or as `chromium` on the PATH.
+It's all in site/src. A file's tests and styles are beside it, and whole_game.tests plays the page from start to finish. The scripts in test/ that drive Chromium are in JavaScript, since a page test can't read the screen's pixels, kill the browser, or send a pointer's events one at a time. They find Chromium by `CHROME_PATH`, or as `chromium` on the PATH.
 
 | Files | What they have |
 |-|-|
@@ -94,7 +95,7 @@ It's all in site/src. A file's tests and styles are beside it, and whole_game.te
 | puzzle, level, dealer | What makes a puzzle fair, and dealing one from a game's number |
 | round, game, diary | Buying, answering, scoring, and what's saved |
 | narrowing, blame, bill | What the diagram and the last screen say |
-| session | The page's state |
+| session, second_press | The page's state, and dropping the second half of a double click |
 | app, dial_parts, point, wording, and each `_view` | The drawings and their words |
 
 The page uses Stet's look, icons, dialog, toasts and data table. It leaves out two parts that might have fitted. widgets/shortcuts is for a page's commands, and the only keys here belong to the dial while it has the focus. widgets/tabs shows one panel at a time, but the diagram's steps add up in one picture, so they're a list of buttons.
