@@ -3,8 +3,9 @@
 A game about the illusion that makes a barber's pole seem to climb. A patchwork of stripes slides behind a board, and every slot suggests a different direction. Work out which way it's really going.
 
 1. Drag an arrow on the dial, or use the arrow keys. Lights drift over the board at your arrow's velocity, to compare with the stripes.
-2. If you're in doubt, press a shuttered slot to open it, for one point.
-3. Lift the board. A diagram replays how each slot narrowed the possibilities, and names the one that misled you most.
+2. Press an open slot to study it, match your arrow to its stripes, and chalk its line on the dial. With two lines or more, "Aim at my chalk" puts your arrow where they cross.
+3. If you're in doubt, press a shuttered slot to open it, for one point.
+4. Lift the board. A diagram replays how each slot narrowed the possibilities, and names the one that misled you most.
 
 A game is five windows. Each day has its own, and `?game=123` opens any of 9,999, so a friend can play the one that you did. The browser keeps your moves.
 
@@ -18,7 +19,7 @@ It's written in Stet, whose pages are experimental, and has only been tried in C
 
 ## Limits
 
-- A reload clears an arrow that hasn't been submitted. The slots that were bought stay open.
+- A reload clears an arrow that hasn't been submitted, and ends any studying. The slots that were bought stay open, and the chalk stays.
 - Two tabs that save within a few milliseconds may lose a move, since the browser has no lock on that storage.
 - If a save fails, the page only gives a notice. The game goes on, but a reload loses the moves that weren't saved.
 - If what's saved is damaged, the diary of moves starts empty.
@@ -62,7 +63,7 @@ The proofs are about the rules' code, and don't rule out a panic. They stop at t
 - Proved: a slot is blamed just when the arrow earned less than 10, it's an open one, and no open slot has a higher percentage. If they're all 0, it's the first with the largest difference between those two speeds, rounded as above. A finished game's bill says "None" just where the aim is 10.
 - Only tested: that the diagram and the bill name that slot, the words, and the marks on the diagram.
 
-**No round slot's suggestion is printed as faster than the sheet.** Where rounding its tip would make it so, it's given the sheet's speed.
+**A round slot's suggestion is printed at its stripes' speed,** or at the sheet's if that's less.
 - Proved: that, and that every other suggestion's speed is its rounded length.
 - Only tested: that the diagram's caption and the blame print that speed.
 
@@ -71,7 +72,17 @@ The proofs are about the rules' code, and don't rule out a panic. They stop at t
 - Proved: each count is of the dial's arrows that lie in all of the bands so far. The counts never rise, and never reach zero.
 - Only tested: that no arrow is counted twice, and drawing the bands.
 
-**A round fits a small screen.** From 320 by 550 upright, or from 568 by 320 sideways, the whole board, the whole dial, the score and "Lift the board" are in sight together. The board is at least 200 pixels wide, the dial's disc 140, and the type on the dial and the diagram at least 10 high. The page scrolls the board into sight whenever it lifts. None of this is proved.
+**Nothing in the diagram hides the area that still fits.**
+
+**Until the answer, pressing an open slot studies it.** Pressing it again stops, a double click is one press, and buying a slot changes nothing about it. With an arrow, the lights become bars, 60 mm apart, which lie along that slot's stripes and cross at the speed that the arrow would give them. The dial shows that speed, and a dashed line through the arrow's tip. Studying isn't a move, so it isn't saved.
+
+**Only an open slot can be chalked, and chalk is free.** "Chalk it" keeps the studied speed as the slot's line, in place of any that it had, and "Rub out" removes it. Both are moves, which end the studying and leave the arrow alone. Chalk never opens a slot or changes the score, and it can't change after the answer. The diagram then draws each line at its slot's step, and says what "Aim at my chalk" was worth. A window that ever had chalk gets a † on the bill and in the copied result.
+
+**"Aim at my chalk" picks the arrow that fits two lines or more best.** That's the one with the least sum of squared differences between each line's speed and the unrounded speed that it would give those stripes. A tie goes to the shortest, then the highest, then the leftmost. If the opening slots, and any others, are all chalked at their real whole speeds, it earns 10.
+
+**Until the answer, nothing says whether you're right.** The bars, the lines and "Aim at my chalk" depend only on what you did, and on which way the open slots' stripes lie and advance.
+
+**A round fits a small screen.** From 320 by 550 upright, or from 568 by 320 sideways, the whole board, the whole dial, the score, the studied speed, the three buttons for chalk and "Lift the board" are in sight together. The board is at least 200 pixels wide, the dial's disc 140, and the type on the dial and the diagram at least 10 high. The page scrolls the board into sight whenever it lifts. None of this is proved.
 - test/round_fits_the_screen.mjs measures all five windows on 138 screens, which include both sides of each breakpoint. That's with the usual text size, and the fonts of the machine that runs it.
 
 **No reload takes away a game that has a move in it.** Once the game on screen has one, the address gets its number, with no extra step for Back. A game that isn't today's offers the link "Play today's game". A page that's left open over midnight keeps its game, and within a minute stops calling it today's and offers the link. None of this is proved.
