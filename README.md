@@ -64,7 +64,7 @@ The proofs are about the rules' code, and don't rule out a panic. They stop at t
 - Only tested: that the diagram and the bill name that slot, the words, and the marks on the diagram.
 
 **A round slot's suggestion is printed at its stripes' speed,** or at the sheet's if that's less.
-- Proved: that, and that every other suggestion's speed is its rounded length.
+- Proved: that, and that a long slot's suggestion is given its rounded length.
 - Only tested: that the diagram's caption and the blame print that speed.
 
 **Each slot's band** holds the arrows that would move its stripes within 15% of their real speed.

@@ -164,3 +164,13 @@ test "a round slot's suggestion isn't printed as faster than the sheet, in game 
   expect text_of(tab, "figcaption").starts_with("Slot A suggested 55 mm/s at 260°,")
   expect text_of(tab, ".blame").starts_with("Slot A misled you most. It suggested 55 mm/s at 260°,")
 }
+
+// Round slot H's stripes cross at 28.4 mm/s, and its suggestion's rounded tip is 28.7 long.
+test "a round slot's suggestion is printed at its stripes' speed, in game 7's second window" {
+  tab = blame_in_game_7(30, -40)
+  tab.click("Next window")
+  answer(tab, 14, 25)
+  tab.click(css(".step", showing: "After slot H"))
+  expect text_of(tab, "figcaption").starts_with("Slot H suggested 28 mm/s at 151°,")
+  expect text_of(tab, ".blame").starts_with("Slot H misled you most. It suggested 28 mm/s at 151°,")
+}

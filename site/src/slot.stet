@@ -62,16 +62,19 @@ pub fn Slot.suggestion(self, motion: Vector) -> Vector {
   tip
 }
 
-// The speed that's printed for the suggestion. Rounding its tip can lengthen it, which mustn't take
-// a round slot's past the sheet's.
+// The speed that's printed for the suggestion. A round slot suggests just what its stripes do, so
+// the length of its rounded tip, which can be 1 off their speed, isn't used.
 pub fn Slot.suggested_speed(self, motion: Vector) -> Int {
-  // A round slot never looks faster than the sheet. Otherwise it's the suggestion's own length.
-  spec length = @suggestion(motion).length()
+  // A round slot never looks faster than the sheet. Short of that, it's as fast as its stripes.
+  spec stripes = @stripe_speed(motion)
   claim if @lean == 0 { result <= motion.length() }
-  claim result == length or (@lean == 0 and result == motion.length() < length)
+  claim if @lean == 0 { result == stripes or result == motion.length() < stripes }
+  claim if @lean != 0 { result == @suggestion(motion).length() }
 
-  speed = @suggestion(motion).length()
-  if @shape() == :round { min(speed, motion.length()) } else { speed }
+  match @shape() {
+    :round => min(@stripe_speed(motion), motion.length())
+    :long => @suggestion(motion).length()
+  }
 }
 
 fn nearest(numerator: Int, denominator: Int) -> Int {

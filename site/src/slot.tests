@@ -28,3 +28,9 @@ test "stripes that face opposite ways aren't different" {
   expect not are_clearly_different(Slot { across: 10 }, Slot { across: 190 })
   expect not are_clearly_different(Slot { across: 10 }, Slot { across: 160 })
 }
+
+// The sheet does 36.497 mm/s, and the table of sines makes the stripes' speed 36.504.
+test "a round slot's suggestion has the sheet's speed, if its stripes' would round to more" {
+  (slot, motion) = (Slot { across: 10 }, Vector { x: 6, y: -36 })
+  expect slot.stripe_speed(motion) == 37 and slot.suggested_speed(motion) == 36
+}
