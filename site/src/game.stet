@@ -10,7 +10,13 @@ import ./sheet { Place }
 pub const round_count = 5
 pub const best_total: Int = round_count * round.best_aim
 
-pub type Move = buy(place: Place) | answer(arrow: Arrow) | go_on
+pub type Move =
+  | buy(place: Place)
+  | answer(arrow: Arrow)
+  | go_on
+  | chalk(place: Place, arrow: Arrow)
+  | rub_out(place: Place)
+
 pub Move is Json
 
 // The rounds before `current` are finished, and those after it are untouched. Once all five are
@@ -69,11 +75,18 @@ pub fn Game.play(edit self, move: Move) {
   // Nobody gets a slot for nothing, or loses a point without getting one.
   claim open_count(self) - open_count(old self) == max(old @total() - @total(), 0)
 
+  // Chalk never opens a slot or changes the score.
+  claim if move is :chalk(_, _) | :rub_out(_) {
+    open_count(self) == open_count(old self) and @total() == old @total()
+  }
+
   if @current == round_count { return }
   match move {
     :buy(place) => @rounds[@current].buy(place)
     :answer(arrow) => @rounds[@current].give_answer(arrow)
     :go_on => if @rounds[@current].is_over() { @current += 1 }
+    :chalk(place, arrow) => @rounds[@current].chalk(place, arrow)
+    :rub_out(place) => @rounds[@current].rub_out(place)
   }
 }
 
@@ -91,15 +104,36 @@ spec fn is_allowed(game: Game, move: Move) -> Bool {
     :buy(place) => round.answer is none and not round.open_places().has(place)
     :answer(_) => round.answer is none
     :go_on => round.answer is not none
+    :chalk(place, _) => round.answer is none and round.open_places().has(place)
+    :rub_out(_) => round.answer is none
   }
 }
 
 spec fn is_carried_out(move: Move, was: Round, now: Round) -> Bool {
+  keeps_chalk = now.chalked == was.chalked and now.used_chalk == was.used_chalk
   match move {
-    :buy(place) => now.open_places() == was.open_places() + [place] and now.answer is none
-    :answer(arrow) => now.open_places() == was.open_places() and now.answer == arrow
+    :buy(place) => {
+      now.open_places() == was.open_places() + [place] and now.answer is none and keeps_chalk
+    }
+    :answer(arrow) => now.open_places() == was.open_places() and now.answer == arrow and keeps_chalk
     :go_on => identical(now, was)
+    :chalk(place, arrow) => {
+      now.chalked[place] == was.puzzle.slots[place].stripe_speed(arrow)
+        and now.used_chalk
+        and changes_one_line(was, now, place)
+    }
+    :rub_out(place) => {
+      now.chalked[place] is none
+        and now.used_chalk == was.used_chalk
+        and changes_one_line(was, now, place)
+    }
   }
+}
+
+spec fn changes_one_line(was: Round, now: Round, place: Place) -> Bool {
+  now.open_places() == was.open_places()
+    and now.answer is none
+    and every other: Place { other == place or now.chalked[other] == was.chalked[other] }
 }
 
 // What an allowed move adds to the score.
@@ -107,7 +141,7 @@ spec fn worth(move: Move, window: Round) -> Int {
   match move {
     :buy(_) => -1
     :answer(arrow) => round.aim_points(window.miss(arrow))
-    :go_on => 0
+    :go_on | :chalk(_, _) | :rub_out(_) => 0
   }
 }
 

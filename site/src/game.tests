@@ -33,6 +33,11 @@ test "a saved arrow that's off the dial isn't read" {
   expect json.try_decode<Move>(saved.replace("77", "9000000000000")) is none
 }
 
+test "chalk is read back as it was first saved" {
+  saved = `[{"chalk":[2,{"x":20,"y":-40}]},{"rub_out":1}]`
+  expect json.decode<List<Move>>(saved) == [:chalk(2, Vector { x: 20, y: -40 }), :rub_out(1)]
+}
+
 // All that the player can see of a puzzle, written out so that renaming a field doesn't change it.
 fn spelled_out(puzzle: Puzzle) -> Text {
   slots = puzzle.slots.map(slot => "{slot.across}/{slot.lean}").join(" ")

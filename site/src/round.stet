@@ -1,7 +1,7 @@
-// One window: the slots that have been bought, the player's answer, and what that scores.
+// One window: the slots that have been bought and chalked, the answer, and what that scores.
 import ./arrow { Arrow }
 import ./puzzle { Puzzle }
-import ./sheet { Place }
+import ./sheet { Place, place_count }
 import ./vector
 
 pub const best_aim = 10
@@ -9,9 +9,12 @@ pub const best_aim = 10
 // The arrow loses a point for each full step of this many millimetres a second that it's out by.
 pub const miss_per_point = 5
 
+// `chalked` has the speed of each place's line, if it has one. `used_chalk` outlasts a rubbing out.
 pub type Round {
   pub readonly puzzle: Puzzle,
   pub readonly bought: List<Place> = [],
+  pub readonly chalked: List<Int?> = List.filled(place_count, none),
+  pub readonly used_chalk: Bool = false,
   pub readonly answer: Arrow? = none,
 }
   // Nobody pays for a slot twice, or for one that was open from the start.
@@ -19,6 +22,11 @@ pub type Round {
     every earlier in 0..later { @bought[earlier] != @bought[later] }
   }
   claim every place in @bought { not @puzzle.opening.has(place) }
+  // Only an open slot has a line, and no line goes unmarked on the bill.
+  claim @chalked.size == place_count
+  claim every place: Place {
+    @chalked[place] is none or (@used_chalk and (@puzzle.opening.has(place) or @bought.has(place)))
+  }
 
 pub fn Round.new(take puzzle: Puzzle) -> Round { Round { puzzle } }
 
@@ -33,7 +41,9 @@ pub fn Round.is_open(self, place: Place) -> Bool {
 
 pub fn Round.is_over(self) -> Bool { @answer is not none }
 
-pub spec fn Round.is_untouched(self) -> Bool { @bought.is_empty() and @answer is none }
+pub spec fn Round.is_untouched(self) -> Bool {
+  @bought.is_empty() and not @used_chalk and @answer is none
+}
 
 // Opens one more slot, unless it's open already or the answer has been given.
 pub fn Round.buy(edit self, place: Place) {
@@ -42,6 +52,19 @@ pub fn Round.buy(edit self, place: Place) {
   claim identical(@puzzle, old @puzzle) and @answer == old @answer
 
   if not @is_over() and not @is_open(place) { @bought.push(place) }
+}
+
+pub fn Round.can_chalk(self, place: Place) -> Bool { not @is_over() and @is_open(place) }
+
+// Keeps the whole speed that the arrow would give a slot's stripes, in place of any that it had.
+pub fn Round.chalk(edit self, place: Place, arrow: Arrow) {
+  if not @can_chalk(place) { return }
+  @chalked[place] = @puzzle.slots[place].stripe_speed(arrow)
+  @used_chalk = true
+}
+
+pub fn Round.rub_out(edit self, place: Place) {
+  if not @is_over() { @chalked[place] = none }
 }
 
 // The first answer stands.

@@ -28,3 +28,38 @@ test "nothing changes once the answer is given" {
   round.buy(4)
   expect round.answer == Vector { y: 10 } and round.bought.is_empty()
 }
+
+// A's stripes advance toward 30°, and B's toward 120°.
+test "chalking a slot again replaces its line, and rubbing it out leaves the others" {
+  var round = Round(sample_puzzle())
+  round.chalk(0, rightward)
+  round.chalk(1, rightward)
+  expect round.chalked[..3] == [some(30), some(52), none]
+  round.chalk(0, Vector { x: -5 })
+  round.rub_out(1)
+  expect round.chalked[..3] == [some(-3), none, none] and round.points() == 0
+}
+
+test "a shut slot can't be chalked, and a window remembers chalk that was rubbed out" {
+  var round = Round(sample_puzzle())
+  round.chalk(3, rightward)
+  round.rub_out(0)
+  expect round == Round(sample_puzzle())
+
+  round.buy(3)
+  round.chalk(3, rightward)
+  expect round.chalked[3] == 60
+  round.rub_out(3)
+  expect round.chalked[3] is none and round.used_chalk
+}
+
+test "chalk can't change once the answer is given" {
+  var round = Round(sample_puzzle())
+  round.chalk(0, rightward)
+  round.give_answer(rightward)
+  answered = round
+  round.chalk(0, Vector { y: 10 })
+  round.chalk(1, rightward)
+  round.rub_out(0)
+  expect round == answered
+}
