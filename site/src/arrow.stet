@@ -21,6 +21,23 @@ pub fn toward(tip: Vector) -> Arrow {
   Vector { x: tip.x * top_speed / length_rounded_up, y: tip.y * top_speed / length_rounded_up }
 }
 
+pub fn all_arrows() -> List<Arrow> {
+  claim every arrow: Arrow { result.has(arrow) }
+
+  var arrows = List<Arrow>()
+  for x in -top_speed..=top_speed {
+    for y in -top_speed..=top_speed {
+      invariant every arrow: Arrow {
+        arrow.x > x or (arrow.x == x and arrow.y >= y) or arrows.has(arrow)
+      }
+
+      if Arrow.of(Vector { x, y }) is some(arrow) { arrows.push(arrow) }
+    }
+  }
+
+  arrows
+}
+
 expect toward(Vector { x: 300, y: -400 }) == Vector { x: 60, y: -80 }
 
 test "a point beyond the rim gives an arrow at the rim, in that direction" (x: i16, y: i16) {

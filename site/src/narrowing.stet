@@ -1,6 +1,6 @@
 // How the open slots, one after another, rule out arrows on the dial.
 import ./angle
-import ./arrow { Arrow, top_speed }
+import ./arrow { Arrow, all_arrows }
 import ./puzzle { Puzzle }
 import ./round { Round }
 import ./sheet { Place }
@@ -61,23 +61,6 @@ fn that_fit(arrows: [Arrow], puzzle: Puzzle, place: Place) -> List<Arrow> {
   claim identical(result, in_band(arrows, puzzle, place))
 
   arrows.filter(arrow => fits(puzzle, place, arrow))
-}
-
-fn all_arrows() -> List<Arrow> {
-  claim every arrow: Arrow { result.has(arrow) }
-
-  var arrows = List<Arrow>()
-  for x in -top_speed..=top_speed {
-    for y in -top_speed..=top_speed {
-      invariant every arrow: Arrow {
-        arrow.x > x or (arrow.x == x and arrow.y >= y) or arrows.has(arrow)
-      }
-
-      if Arrow.of(Vector { x, y }) is some(arrow) { arrows.push(arrow) }
-    }
-  }
-
-  arrows
 }
 
 // What follows is for the claims, and works the bands out apart from the code.

@@ -1,5 +1,6 @@
 // One window: the slots that have been bought and chalked, the answer, and what that scores.
 import ./arrow { Arrow }
+import ./chalk { ChalkLine, best_fit }
 import ./puzzle { Puzzle }
 import ./sheet { Place, place_count }
 import ./vector
@@ -66,6 +67,20 @@ pub fn Round.chalk(edit self, place: Place, arrow: Arrow) {
 pub fn Round.rub_out(edit self, place: Place) {
   if not @is_over() { @chalked[place] = none }
 }
+
+// In the order of their letters.
+pub fn Round.chalk_lines(self) -> List<ChalkLine> {
+  var lines = List<ChalkLine>()
+  for place in 0..place_count {
+    speed = @chalked[place] else continue
+    lines.push(ChalkLine { place, across: @puzzle.slots[place].across, speed })
+  }
+
+  lines
+}
+
+// What aiming at the chalk would earn, if there's enough of it to aim at.
+pub fn Round.chalk_points(self) -> Int? { aim_points(@miss(try best_fit(@chalk_lines()))) }
 
 // The first answer stands.
 pub fn Round.give_answer(edit self, arrow: Arrow) {
