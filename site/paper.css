@@ -35,7 +35,26 @@
 .paper > footer .primary { min-height: 2.75rem; padding-inline: 1.1rem; font-size: 1rem }
 .paper h2:focus { outline: none }
 
+.paper.aiming {
+  grid-template:
+    "header header" auto
+    "figure notes" 1fr
+    "studying notes" auto
+    "footer footer" auto / minmax(0, 1.6fr) minmax(0, 1fr);
+}
+
 .reading { color: var(--soot); font-size: 0.95rem }
+
+.paper > .studying {
+  grid-area: studying;
+  margin-top: -0.6rem;
+  color: var(--pencil);
+  font-size: 0.95rem;
+  font-variant-numeric: tabular-nums;
+  text-align: center;
+}
+
+.paper > .studying.active { color: var(--soot); font-weight: 700 }
 .stake { font-size: 1rem }
 .stake strong { font: 700 1.3rem var(--font-heading); font-variant-numeric: lining-nums; white-space: nowrap }
 
@@ -53,8 +72,8 @@
 @media (width < 62rem) {
   .paper { grid-template: "header" "figure" "notes" 1fr "footer" / minmax(0, 1fr) }
   .paper > figure { justify-self: center; width: min(100%, 24rem, max(250px, 90svh)) }
-  .paper.aiming { grid-template: "header" "figure" "footer" "notes" 1fr / minmax(0, 1fr) }
-  .paper.aiming > figure { width: min(100%, 24rem, 100svh - 25rem) }
+  .paper.aiming { grid-template: "header" "figure" "studying" "footer" "notes" 1fr / minmax(0, 1fr) }
+  .paper.aiming > figure { width: min(100%, 24rem, 100svh - 26.5rem) }
   .paper.aiming > footer { padding-top: 0; border: 0 }
 }
 
@@ -64,6 +83,7 @@
     grid-template:
       "figure eyebrow"
       "figure title" minmax(min-content, 1fr)
+      "figure studying"
       "figure footer"
       "hint hint"
       "notes notes" / minmax(0, min(var(--dial), max(170px, 64%))) minmax(0, 1fr);
@@ -84,6 +104,7 @@
   .paper.aiming .stake { font-size: 0.85rem; line-height: 1.3 }
   .paper.aiming .stake strong { display: block }
 
-  /* This keeps to one line, so that nothing moves as the arrow is dragged. */
+  /* These keep to their lines, so that nothing moves as the arrow is dragged. */
+  .paper.aiming > .studying { min-height: 2.3em; margin: 0; font-size: 0.78rem; line-height: 1.15; text-align: left }
   .paper.aiming .reading { font-size: min(0.85rem, 7cqw); white-space: nowrap }
 }

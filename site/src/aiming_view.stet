@@ -1,13 +1,15 @@
 // The card beside the window while the board is still down.
 import icons { Icon }
 import ./arrow { Arrow }
+import ./chalk_view { StudyLine }
 import ./dial_view { Dial }
 import ./level { Level, hint }
 import ./round { Round, best_aim }
+import ./sheet { Place, letter }
 import ./vector { Vector }
 import ./wording
 
-pub view Aiming(round: Round, level: Level, edit aim: Arrow, on.lift) {
+pub view Aiming(round: Round, level: Level, edit aim: Arrow, studied: Place?, on.lift) {
   live has_arrow = @aim != Vector {}
 
   <header>
@@ -16,11 +18,18 @@ pub view Aiming(round: Round, level: Level, edit aim: Arrow, on.lift) {
     <p class="hint">{hint(level)}</p>
   </header>
   <figure on.keydown.enter={if @has_arrow { on.lift() }}>
-    <Dial aim={edit @aim}/>
+    <Dial aim={edit @aim}>
+      if @has_arrow and studied is some(place) {
+        <StudyLine place={place} slot={round.puzzle.slots[place]} aim={@aim}/>
+      }
+    </Dial>
     <figcaption class="reading" role="status">
       if @has_arrow { "Your arrow: {wording.velocity(@aim)}" } else { "No arrow yet" }
     </figcaption>
   </figure>
+  <p class="studying" class.active={studied is not none} role="status">
+    {study_caption(round, studied, @aim)}
+  </p>
   <div class="notes">
     <h3>"Which way is the sheet really sliding?"</h3>
     <ol class="steps">
@@ -40,4 +49,10 @@ pub view Aiming(round: Round, level: Level, edit aim: Arrow, on.lift) {
       <Icon name={icons.arrow_up_from_line}/>"Lift the board"
     </button>
   </footer>
+}
+
+fn study_caption(round: Round, studied: Place?, aim: Arrow) -> Text {
+  place = studied else return "Press an open slot to study it"
+  if aim == Vector {} { return "Slot {letter(place)} needs an arrow" }
+  "Slot {letter(place)} {wording.stripe_speed(round.puzzle.slots[place].stripe_speed(aim))}"
 }

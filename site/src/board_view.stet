@@ -1,4 +1,5 @@
 // The board, with its slots and the shutters behind them.
+import ./angle { Angle }
 import ./point { Point, polar }
 import ./round { Round }
 import ./sheet { Place, board_size, place_count }
@@ -9,7 +10,7 @@ const shutter_size = 150
 const light_spacing = 60.0
 
 // `drift` is how far the player's arrow has carried the lights, if they've drawn one.
-pub view Board(round: Round, is_down: Bool, drift: Point?) {
+pub view Board(round: Round, is_down: Bool, drift: Point?, studied: Place?) {
   live outlines = List.filled_by(place_count, place => outline(round.puzzle.slots[place], place))
   live face = "M 0 0 H {board_size} V {board_size} H 0 Z {@outlines.join(" ")}"
 
@@ -18,10 +19,16 @@ pub view Board(round: Round, is_down: Bool, drift: Point?) {
     <Shutter place={place} is_open={is_down and round.is_open(place)}/>
   }
   <path class="face" fill="url(#paint)" fill-rule="evenodd" d={@face}/>
-  if drift is some(moved) { <Lights face={@face} drift={moved}/> }
+  if drift is some(moved) {
+    if studied is some(place) {
+      <Bars face={@face} drift={moved} across={round.puzzle.slots[place].across}/>
+    } else {
+      <Lights face={@face} drift={moved}/>
+    }
+  }
   <rect class="pinstripe" x="10" y="10" width={board_size - 20} height={board_size - 20} rx="6"/>
   for place in 0..place_count {
-    <g class="slot ink-{place}" class.open={round.is_open(place)}>
+    <g class="slot ink-{place}" class.open={round.is_open(place)} class.studied={studied == place}>
       <path class="rim" d={@outlines[place]}/>
       <Tag
         place={place}
@@ -69,6 +76,23 @@ view Lights(face: Str, drift: Point) {
     <circle class="glint" cx="42" cy="44" r="1.8"/>
   </pattern>
   <path class="lights" fill="url(#lights)" fill-rule="evenodd" d={face}/>
+}
+
+// A bar is a light that's drawn out along the stripes, so it only shows the drift across them. The
+// bars aren't spaced like the stripes or timed by the sheet, since either would hint at the answer.
+view Bars(face: Str, drift: Point, across: Angle) {
+  live advance = drift.dot(polar(F64(across), 1.0))
+
+  <pattern
+    id="bars"
+    width={light_spacing}
+    height={light_spacing}
+    patternUnits="userSpaceOnUse"
+    patternTransform="rotate({across}) translate(0 {(-@advance).floor_mod(light_spacing).to_fixed(2)})"
+  >
+    <rect class="bar" y="28" width={light_spacing} height="4"/>
+  </pattern>
+  <path class="bars" fill="url(#bars)" fill-rule="evenodd" d={face}/>
 }
 
 view Shutter(place: Place, is_open: Bool) {

@@ -7,7 +7,8 @@ import ./vector { Vector }
 // Only one pointer drags at a time. If it's interrupted, the arrow goes back to how it was.
 data Drag { pointer: Int, before: Arrow }
 
-pub view Dial(edit aim: Arrow) {
+// Its children are drawn over the scale, and under the arrow.
+pub view Dial(edit aim: Arrow, children: view()) {
   var drag: Drag? = none
 
   fn grab(event: PointerEvent) {
@@ -52,6 +53,7 @@ pub view Dial(edit aim: Arrow) {
     on.keydown={nudge(event)}
   >
     <DialFace/>
+    children()
     <circle class="handle" class.waiting={@aim == Vector {}} cx={@aim.x} cy={@aim.y} r="9"/>
     if @aim == Vector {} {
       <text class="prompt" y="-26">"Which way, and how fast?"</text>

@@ -11,6 +11,8 @@ pub fn open_game(number: Int = 1) -> BrowserTab {
 
 pub fn buy(tab: BrowserTab, letter: Str) { tab.click("Open slot {letter} for 1 point") }
 
+pub fn study(tab: BrowserTab, letter: Str) { tab.click("Study slot {letter}") }
+
 // All the numbers in an attribute, such as a path or a transform.
 pub fn numbers_in(tab: BrowserTab, selector: Str, attribute: Str) -> List<F64> {
   text = tab.attribute(css(selector), attribute) else panic("{selector} has no {attribute}")
@@ -37,11 +39,25 @@ pub fn arrow_tip(tab: BrowserTab, selector: Str) -> (F64, F64) {
   (tip.x.round(), tip.y.round())
 }
 
-// Draws an arrow with the keys, which is quicker in a test than dragging, and lifts the board.
-pub fn answer(tab: BrowserTab, x: Int, y: Int) {
+// Draws an arrow with the keys, which is quicker in a test than dragging. It goes by way of the
+// middle, so that the rim doesn't turn it aside.
+pub fn set_arrow(tab: BrowserTab, x: Int, y: Int) {
   tab.focus(css("#dial"))
-  press_for(tab, x, if x < 0 { "left" } else { "right" })
-  press_for(tab, y, if y < 0 { "up" } else { "down" })
+  if tab.count(css(".arrow.player")) == 1 {
+    (right, down) = arrow_tip(tab, ".arrow.player")
+    move_tip(tab, -right.to_int_clamped(), -down.to_int_clamped())
+  }
+
+  move_tip(tab, x, y)
+}
+
+fn move_tip(tab: BrowserTab, right: Int, down: Int) {
+  press_for(tab, right, if right < 0 { "left" } else { "right" })
+  press_for(tab, down, if down < 0 { "up" } else { "down" })
+}
+
+pub fn answer(tab: BrowserTab, x: Int, y: Int) {
+  set_arrow(tab, x, y)
   tab.click("Lift the board")
   wait(1.5s)
 }

@@ -21,4 +21,6 @@ pub fn Point.wrapped(self, size: F64) -> Point {
 // In degrees clockwise from straight up, from 0 to 360.
 pub fn Point.bearing(self) -> F64 { @x.atan2(-@y).to_degrees().floor_mod(360.0) }
 
+pub fn Point.dot(self, other: Point) -> F64 { @x * other.x + @y * other.y }
+
 pub fn Point.length(self) -> F64 { @x.hypot(@y) }

@@ -5,12 +5,27 @@ import ./debrief_view { Debrief }
 import ./game { Move }
 import ./level { Level }
 import ./round { Round }
+import ./sheet { Place }
 import ./vector { Vector }
 import ./window_view { ShopWindow }
 
 // This shows one round, so give it a key that changes with the round.
 pub view RoundScreen(round: Round, level: Level, on.move: Move) {
   var aim: Arrow = Vector {}
+  var pressed: Place? = none
+
+  // The answer ends the studying. So may another tab's moves, if they leave the slot shut again.
+  live studied: Place? = if @pressed is some(place) and round.can_chalk(place) {
+    place
+  } else {
+    none
+  }
+
+  task forget_press {
+    run while @pressed != @studied
+
+    @pressed = none
+  }
 
   // On a phone, the button for this is well below the window.
   fn go_on() {
@@ -19,12 +34,24 @@ pub view RoundScreen(round: Round, level: Level, on.move: Move) {
   }
 
   <div class="round">
-    <ShopWindow round={round} aim={round.answer else @aim} on.buy={on.move(:buy(value))}/>
+    <ShopWindow
+      round={round}
+      aim={round.answer else @aim}
+      studied={@studied}
+      on.buy={on.move(:buy(value))}
+      on.study={@pressed = if @studied == value { none } else { value }}
+    />
     <section class="paper" class.aiming={not round.is_over()}>
       if round.answer is some(answer) {
         <Debrief round={round} level={level} answer={answer} on.go_on={go_on()}/>
       } else {
-        <Aiming round={round} level={level} aim={edit @aim} on.lift={on.move(:answer(@aim))}/>
+        <Aiming
+          round={round}
+          level={level}
+          aim={edit @aim}
+          studied={@studied}
+          on.lift={on.move(:answer(@aim))}
+        />
       }
     </section>
   </div>

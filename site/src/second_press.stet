@@ -36,3 +36,11 @@ fn is_stray(press: MouseEvent) -> Bool {
   not is_on_control(press)
     and (press.client_x - click.client_x).hypot(press.client_y - click.client_y) <= furthest_pixels
 }
+
+// Whether a click is the rest of a double one, for a control that would otherwise undo the first
+// half. A browser counts a mouse's clicks, but may not count two taps that land a little apart.
+pub fn continues(click: PointerEvent, previous: PointerEvent?) -> Bool {
+  if click.click_count > 1 { return true }
+  earlier = previous else return false
+  click.touch and click.time_stamp - earlier.time_stamp < F64(longest_gap.ms())
+}

@@ -21,17 +21,11 @@
 /* On a layer of its own, the board isn't painted again, a shade differently, as the sheet moves. */
 .board { will-change: opacity }
 
-.price {
-  position: absolute;
-  display: grid;
-  place-items: center;
-  width: 20%;
-  height: 20%;
-  translate: -50% -50%;
-  border-radius: 50%;
-  background: none;
-  cursor: pointer;
-}
+.price, .study { position: absolute; translate: -50% -50%; background: none; cursor: pointer }
+.price { display: grid; place-items: center; width: 20%; height: 20%; border-radius: 50% }
+
+/* This takes in the slot's letter, and the ends of a long slot. */
+.study { width: 28%; height: 28%; border-radius: 12% }
 
 .price span {
   padding: 0.05em 0.5em;
@@ -45,7 +39,7 @@
 }
 
 .price:hover span, .price:focus-visible span { background: var(--brass); color: #1d1608; scale: 1.2 }
-.price:focus-visible { outline: 2px solid var(--brass) }
+:is(.price, .study):focus-visible { outline: 2px solid var(--brass) }
 
 .sill { display: flex; justify-content: space-between; gap: 0.5rem; margin-top: var(--frame) }
 .sill button { border: 1px solid #a56f43; background: #3a2011; color: var(--cloth); box-shadow: none }

@@ -4,6 +4,7 @@ import ./arrow { Arrow }
 import ./board_view { BehindBoard, Board }
 import ./point { Point }
 import ./round { Round }
+import ./second_press
 import ./sheet { Place, board_size, place_count }
 import ./sheet_view { Sheet }
 import ./stage { FrameMs, Stage }
@@ -13,7 +14,7 @@ import ./wording
 // When the board is up, this much of it still shows.
 const board_lip = 16
 
-pub view ShopWindow(round: Round, aim: Arrow, on.buy: Place) {
+pub view ShopWindow(round: Round, aim: Arrow, studied: Place?, on.buy: Place, on.study: Place) {
   var stage = Stage(round.puzzle.motion)
   var drift = Point {}
   var is_paused = false
@@ -71,11 +72,15 @@ pub view ShopWindow(round: Round, aim: Arrow, on.buy: Place) {
           />
         </BehindBoard>
         <g class="board" transform="translate(0 {-board_height(@stage.lifted_ms)})">
-          <Board round={round} is_down={@stage.is_board_down()} drift={@lights}/>
+          <Board round={round} is_down={@stage.is_board_down()} drift={@lights} studied={studied}/>
         </g>
       </svg>
-      for place in 0..place_count if not round.is_over() and not round.is_open(place) {
-        <PriceTag place={place} on.click={on.buy(place)}/>
+      for place in 0..place_count if not round.is_over() {
+        if round.is_open(place) {
+          <StudyButton place={place} is_studied={studied == place} on.press={on.study(place)}/>
+        } else {
+          <PriceTag place={place} on.click={on.buy(place)}/>
+        }
       }
     </div>
     <div class="sill">
@@ -110,16 +115,38 @@ fn description(round: Round, is_board_down: Bool) -> Text {
   "Stripes slide behind slots {round.open_places().sorted().map(sheet.letter).join(", ")}"
 }
 
-view PriceTag(place: Place, ...button) {
-  live centre = sheet.slot_centre(place)
+fn centre_in_percent(place: Place) -> Point {
+  Point.of(sheet.slot_centre(place)) * 100.0 / F64(board_size)
+}
 
+view PriceTag(place: Place, ...button) {
   <button
     class="plain price"
     aria-label="Open slot {sheet.letter(place)} for 1 point"
-    style.left="{F64(100 * @centre.x) / F64(board_size)}%"
-    style.top="{F64(100 * @centre.y) / F64(board_size)}%"
+    style.left="{centre_in_percent(place).x}%"
+    style.top="{centre_in_percent(place).y}%"
     ...
   >
     <span>"−1"</span>
   </button>
+}
+
+// This lies over an open slot, so it draws nothing.
+view StudyButton(place: Place, is_studied: Bool, on.press) {
+  var previous: PointerEvent? = none
+
+  fn press(click: PointerEvent) {
+    if not second_press.continues(click, @previous) { on.press() }
+    @previous = click
+  }
+
+  <button
+    id="study-{place}"
+    class="plain study"
+    aria-label="Study slot {sheet.letter(place)}"
+    aria-pressed={is_studied}
+    style.left="{centre_in_percent(place).x}%"
+    style.top="{centre_in_percent(place).y}%"
+    on.click={press(event)}
+  ></button>
 }
