@@ -40,6 +40,7 @@
     "header header" auto
     "figure notes" 1fr
     "studying notes" auto
+    "tools notes" auto
     "footer footer" auto / minmax(0, 1.6fr) minmax(0, 1fr);
 }
 
@@ -55,6 +56,8 @@
 }
 
 .paper > .studying.active { color: var(--soot); font-weight: 700 }
+.paper > .tools { grid-area: tools; display: flex; justify-content: center; gap: 0.4rem }
+.paper > .tools button { padding-inline: 0.6rem }
 .stake { font-size: 1rem }
 .stake strong { font: 700 1.3rem var(--font-heading); font-variant-numeric: lining-nums; white-space: nowrap }
 
@@ -72,7 +75,7 @@
 @media (width < 62rem) {
   .paper { grid-template: "header" "figure" "notes" 1fr "footer" / minmax(0, 1fr) }
   .paper > figure { justify-self: center; width: min(100%, 24rem, max(250px, 90svh)) }
-  .paper.aiming { grid-template: "header" "figure" "studying" "footer" "notes" 1fr / minmax(0, 1fr) }
+  .paper.aiming { grid-template: "header" "figure" "studying" "tools" "footer" "notes" 1fr / minmax(0, 1fr) }
   .paper.aiming > figure { width: min(100%, 24rem, 100svh - 26.5rem) }
   .paper.aiming > footer { padding-top: 0; border: 0 }
 }
@@ -85,6 +88,7 @@
       "figure title" minmax(min-content, 1fr)
       "figure studying"
       "figure footer"
+      "tools tools"
       "hint hint"
       "notes notes" / minmax(0, min(var(--dial), max(170px, 64%))) minmax(0, 1fr);
     align-content: start;

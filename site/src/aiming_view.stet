@@ -1,24 +1,29 @@
 // The card beside the window while the board is still down.
 import icons { Icon }
 import ./arrow { Arrow }
-import ./chalk_view { StudyLine }
+import ./chalk { best_fit, can_aim_at }
+import ./chalk_view { ChalkLines, StudyLine }
 import ./dial_view { Dial }
+import ./game { Move }
 import ./level { Level, hint }
 import ./round { Round, best_aim }
 import ./sheet { Place, letter }
 import ./vector { Vector }
 import ./wording
 
-pub view Aiming(round: Round, level: Level, edit aim: Arrow, studied: Place?, on.lift) {
+pub view Aiming(round: Round, level: Level, edit aim: Arrow, studied: Place?, on.move: Move) {
   live has_arrow = @aim != Vector {}
+  live lines = round.chalk_lines()
+  live can_rub_out = studied is some(place) and round.chalked[place] is not none
 
   <header>
     <p class="eyebrow">{wording.window_count(level)}</p>
     <h2 tabindex="-1" autofocus>{level.title}</h2>
     <p class="hint">{hint(level)}</p>
   </header>
-  <figure on.keydown.enter={if @has_arrow { on.lift() }}>
+  <figure on.keydown.enter={if @has_arrow { on.move(:answer(@aim)) }}>
     <Dial aim={edit @aim}>
+      <ChalkLines lines={@lines}/>
       if @has_arrow and studied is some(place) {
         <StudyLine place={place} slot={round.puzzle.slots[place]} aim={@aim}/>
       }
@@ -30,6 +35,26 @@ pub view Aiming(round: Round, level: Level, edit aim: Arrow, studied: Place?, on
   <p class="studying" class.active={studied is not none} role="status">
     {study_caption(round, studied, @aim)}
   </p>
+  <div class="tools">
+    <button
+      disabled={studied is none or not @has_arrow}
+      on.click={if studied is some(place) { on.move(:chalk(place, @aim)) }}
+    >
+      "Chalk it"
+    </button>
+    <button
+      disabled={not @can_rub_out}
+      on.click={if studied is some(place) { on.move(:rub_out(place)) }}
+    >
+      "Rub out"
+    </button>
+    <button
+      disabled={not can_aim_at(@lines)}
+      on.click={if best_fit(@lines) is some(best) { @aim = best }}
+    >
+      "Aim at my chalk"
+    </button>
+  </div>
   <div class="notes">
     <h3>"Which way is the sheet really sliding?"</h3>
     <ol class="steps">
@@ -45,7 +70,7 @@ pub view Aiming(round: Round, level: Level, edit aim: Arrow, studied: Place?, on
     <p class="stake">
       "Worth up to " <strong>{wording.points(best_aim - round.bought.size)}</strong>
     </p>
-    <button class="primary" disabled={not @has_arrow} on.click={on.lift()}>
+    <button class="primary" disabled={not @has_arrow} on.click={on.move(:answer(@aim))}>
       <Icon name={icons.arrow_up_from_line}/>"Lift the board"
     </button>
   </footer>

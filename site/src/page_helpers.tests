@@ -56,6 +56,38 @@ fn move_tip(tab: BrowserTab, right: Int, down: Int) {
   press_for(tab, down, if down < 0 { "up" } else { "down" })
 }
 
+pub fn chalk(tab: BrowserTab, letter: Str, x: Int, y: Int) {
+  study(tab, letter)
+  set_arrow(tab, x, y)
+  tab.click("Chalk it")
+}
+
+// In game 7's first window, these are C at 45 mm/s and B at 47.
+pub fn chalk_two_lines(tab: BrowserTab) {
+  chalk(tab, "C", 20, -40)
+  chalk(tab, "B", 50, 0)
+}
+
+pub fn rub_out(tab: BrowserTab, letter: Str) {
+  study(tab, letter)
+  tab.click("Rub out")
+}
+
+// The lines that are drawn, such as "C 45 toward 30". Each has to have its letter on it.
+pub fn chalk_lines(tab: BrowserTab) -> List<Text> {
+  var lines = List<Text>()
+  for place in 0..9 {
+    if tab.count(css(".chalk-line.ink-{place}")) == 0 { continue }
+    placement = numbers_in(tab, ".chalk-line.ink-{place}", "transform")
+    (across, speed, label) = (placement[0], -placement[2], ".chalk-letter.ink-{place}")
+    spot = Point { x: number_in(tab, label, "x"), y: number_in(tab, label, "y") }
+    expect spot.dot(polar(across, 1.0)).is_near(speed, 0.01)
+    lines.push("{text_of(tab, label)} {speed.to_int_clamped()} toward {across.to_int_clamped()}")
+  }
+
+  lines
+}
+
 pub fn answer(tab: BrowserTab, x: Int, y: Int) {
   set_arrow(tab, x, y)
   tab.click("Lift the board")

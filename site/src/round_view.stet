@@ -27,6 +27,16 @@ pub view RoundScreen(round: Round, level: Level, on.move: Move) {
     @pressed = none
   }
 
+  // Chalking or rubbing out ends the studying, which disables the button that had the focus.
+  fn play(move: Move) {
+    if move is :chalk(place, _) | :rub_out(place) {
+      @pressed = none
+      Window.focus("study-{place}")
+    }
+
+    on.move(move)
+  }
+
   // On a phone, the button for this is well below the window.
   fn go_on() {
     Window.scroll_to("top")
@@ -50,7 +60,7 @@ pub view RoundScreen(round: Round, level: Level, on.move: Move) {
           level={level}
           aim={edit @aim}
           studied={@studied}
-          on.lift={on.move(:answer(@aim))}
+          on.move={play(value)}
         />
       }
     </section>
