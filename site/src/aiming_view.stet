@@ -58,11 +58,9 @@ pub view Aiming(round: Round, level: Level, edit aim: Arrow, studied: Place?, on
   <div class="notes">
     <h3>"Which way is the sheet really sliding?"</h3>
     <ol class="steps">
-      <li>"Drag an arrow for its direction. A longer arrow is faster."</li>
-      <li>
-        "Lights then drift over the board to match it. "
-        "Would a sheet that moved like them explain every slot?"
-      </li>
+      <li>"Drag an arrow, longer for faster. Lights drift over the board to match it."</li>
+      <li>"Press an open slot to study it. When the bars keep pace with its stripes, chalk it."</li>
+      <li>"Chalk two or more, and aim at your chalk. It’s free, and it rubs out."</li>
       <li>"In doubt? Open another slot, for one point."</li>
     </ol>
   </div>

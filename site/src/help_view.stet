@@ -19,6 +19,21 @@ pub view Help(on.close) {
       "one. The sheet slides nearly along the stripes that crawl, and squarely across those that "
       "race. The diagram widens each line to a band, for an eye that’s out by {tolerance_percent}%."
     </p>
+    <h3>"Working it out in chalk"</h3>
+    <p>
+      "Press an open slot to study it, and press it again to stop. Once you have an arrow, the "
+      "lights become bars that lie along that slot’s stripes, and cross at the speed that your "
+      "arrow would give them. So would any arrow that ends on the dial’s dashed line."
+    </p>
+    <p>
+      "Move your arrow until the bars keep pace with the stripes, and press “Chalk it” to keep "
+      "that line. To change it, study the slot again, and chalk it afresh or press “Rub out”. With "
+      "two lines or more, “Aim at my chalk” gives you the arrow that fits them best."
+    </p>
+    <p>
+      "Nothing says whether your lines are right until the board lifts, when the diagram compares "
+      "them with the truth. Chalk is free, but a window that you used it in gets a † on your bill."
+    </p>
     <h3>"Scoring"</h3>
     <p>
       "An arrow earns {best_aim} points, less one for each full {miss_per_point} mm/s that it’s "
@@ -27,7 +42,7 @@ pub view Help(on.close) {
     </p>
     <p>
       "On the dial, the arrow keys move the tip, Shift makes their steps finer, and Enter lifts "
-      "the board."
+      "the board. Tab goes to the slots and the buttons, and there Enter presses them."
     </p>
     <footer><button class="primary" on.click={on.close()}>"Back to the window"</button></footer>
   </dialog.Dialog>

@@ -25,6 +25,18 @@ test "the help gives the rules' own figures" {
   }
 }
 
+test "the help and the steps teach studying and chalk" {
+  tab = open_game()
+  for words in ["Press an open slot to study it", "chalk it", "aim at your chalk", "rubs out"] {
+    expect tab.has_text(css(".steps"), words)
+  }
+
+  tab.click("How it works")
+  for words in ["study it", "bars", "dashed line", "†"] + tab.texts(css(".tools button")) {
+    expect tab.has_text(css("dialog"), words)
+  }
+}
+
 test "reading the help keeps the arrow that's half drawn" {
   tab = open_game()
   tab.press_in(css("#dial"), "right")
