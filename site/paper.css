@@ -41,8 +41,11 @@
     "figure notes" 1fr
     "studying notes" auto
     "tools notes" auto
-    "footer footer" auto / minmax(0, 1.6fr) minmax(0, 1fr);
+    "footer footer" auto / minmax(16rem, 1.4fr) minmax(0, 1fr);
 }
+
+/* The dial gives way, on a screen that's too short for all that's under it. */
+.paper.aiming > figure { justify-self: center; width: min(100%, 100svh - var(--rest, 27rem)) }
 
 .reading { color: var(--soot); font-size: 0.95rem }
 
@@ -57,7 +60,19 @@
 
 .paper > .studying.active { color: var(--soot); font-weight: 700 }
 .paper > .tools { grid-area: tools; display: flex; justify-content: center; gap: 0.4rem }
-.paper > .tools button { padding-inline: 0.6rem }
+
+.paper > .tools button {
+  flex-shrink: 1;
+  min-height: 2.25rem;
+  padding: 0 0.5rem;
+  border: 1px solid #b9a887;
+  background: white;
+  font-size: 0.85rem;
+  line-height: 1.1;
+  white-space: normal;
+}
+
+.paper > .tools button:enabled:hover { background: #f3ead5 }
 .stake { font-size: 1rem }
 .stake strong { font: 700 1.3rem var(--font-heading); font-variant-numeric: lining-nums; white-space: nowrap }
 
@@ -69,14 +84,21 @@
 .steps li::marker { color: var(--red); font-weight: 700 }
 
 @media (height < 44rem) {
+  .paper.aiming { --rest: 24.5rem }
   .steps { gap: 0.4rem; font-size: 0.87rem }
+}
+
+/* The steps' column is narrow, and mustn't push the footer out of sight. */
+@media (width >= 62rem) and (height >= 40rem) {
+  .paper.aiming h3 { font-size: min(1.2rem, 1.65vw, 2.6svh) }
+  .steps { gap: 0.4rem; font-size: min(0.92rem, 1.3vw, 2.1svh) }
 }
 
 @media (width < 62rem) {
   .paper { grid-template: "header" "figure" "notes" 1fr "footer" / minmax(0, 1fr) }
   .paper > figure { justify-self: center; width: min(100%, 24rem, max(250px, 90svh)) }
   .paper.aiming { grid-template: "header" "figure" "studying" "tools" "footer" "notes" 1fr / minmax(0, 1fr) }
-  .paper.aiming > figure { width: min(100%, 24rem, 100svh - 26.5rem) }
+  .paper.aiming > figure { width: min(100%, 24rem, 100svh - 29.5rem) }
   .paper.aiming > footer { padding-top: 0; border: 0 }
 }
 
@@ -94,21 +116,22 @@
     align-content: start;
     align-self: start;
     gap: 0.2rem 0.5rem;
-    padding: 0.6rem;
+    padding: 0.3rem 0.6rem 0.6rem;
   }
 
   .paper.aiming > header { display: contents }
   .paper.aiming > figure { width: 100% }
   .paper.aiming .eyebrow { grid-area: eyebrow; font-size: 0.68rem; letter-spacing: 0.04em }
-  .paper.aiming h2 { grid-area: title; font-size: clamp(1.05rem, 3.5vmin, 1.5rem) }
+  .paper.aiming h2 { grid-area: title; font-size: clamp(1rem, 3.5vmin, 1.5rem); line-height: 1.1 }
   .paper.aiming .hint { grid-area: hint; margin-block: 0.5rem }
-  .paper.aiming > footer { flex-direction: column; align-items: stretch; gap: 0.4rem; padding-top: 0; border: 0 }
-  .paper.aiming > footer .primary { padding-inline: 0.2rem; font-size: 0.95rem; line-height: 1.1; white-space: normal }
+  .paper.aiming > footer { flex-direction: column; align-items: stretch; gap: 0.2rem; padding: 0 0 0.4rem; border: 0 }
+  .paper.aiming > footer .primary { min-height: 2.5rem; padding: 0 0.2rem; font-size: 0.95rem; line-height: 1.1; white-space: normal }
   .paper.aiming > footer svg { display: none }
-  .paper.aiming .stake { font-size: 0.85rem; line-height: 1.3 }
-  .paper.aiming .stake strong { display: block }
+  .paper.aiming .stake { font-size: 0.78rem; line-height: 1.15 }
+  .paper.aiming .stake strong { display: block; font-size: 1.1rem }
+  .paper.aiming > .tools button { flex: auto; min-height: 2rem; padding: 0 0.2rem }
 
   /* These keep to their lines, so that nothing moves as the arrow is dragged. */
-  .paper.aiming > .studying { min-height: 2.3em; margin: 0; font-size: 0.78rem; line-height: 1.15; text-align: left }
-  .paper.aiming .reading { font-size: min(0.85rem, 7cqw); white-space: nowrap }
+  .paper.aiming > .studying { min-height: 2.3em; margin: 0; font-size: 0.78rem; font-weight: 400; line-height: 1.15; text-align: left }
+  .paper.aiming .reading { font-size: min(0.85rem, 7cqw); line-height: 1.2; white-space: nowrap }
 }

@@ -48,5 +48,5 @@ html, body { background: var(--night) }
 }
 
 @media (width < 44rem), (height < 44rem) {
-  .shop::before { --stripe: 22px }
+  .shop::before { --stripe: clamp(12px, 100svh - 540px, 22px) }
 }

@@ -27,7 +27,7 @@ async function faultsOf(tab, { inSight, leastWidths }) {
 }
 
 const aiming = {
-  inSight: [".glass", "#dial", "#dial text", ".score", ".paper .primary", ".today"],
+  inSight: [".glass", "#dial", "#dial text", ".score", ".studying", ".tools button", ".paper .primary", ".today"],
   leastWidths: { ".glass": 200, ".disc": 140 },
 }
 
@@ -44,6 +44,20 @@ async function playTo(tab, window) {
   }
 }
 
+// The studied speed is at its longest, since the arrow is turned to send the stripes backward.
+async function chalkAllNine(tab) {
+  const slots = await tab.call("labels", ".study")
+  for (const slot of slots) {
+    await tab.call("click", slot)
+    await tab.call("click", "Chalk it")
+  }
+  await tab.call("click", slots[2])
+  if (!await isBackward(tab)) await tab.call("pressOnDial", "ArrowRight", 40)
+  ok(await isBackward(tab) && (await tab.call("labels", ".chalk-letter")).length === 9)
+}
+
+const isBackward = async tab => /backward at \d\d/.test(await tab.call("labels", ".studying"))
+
 async function measureWindow(tab, window) {
   const faults = []
   async function onEach(some, moment, look) {
@@ -59,6 +73,8 @@ async function measureWindow(tab, window) {
   await onEach(screens, "with no arrow", () => faultsOf(tab, aiming))
   await tab.call("pressOnDial", "ArrowLeft", 20)
   await onEach(share, "with an arrow", () => faultsOf(tab, aiming))
+  await chalkAllNine(tab)
+  await onEach(share, "studying, with nine lines", () => faultsOf(tab, aiming))
 
   await tab.call("click", "Lift the board")
   await tab.call("click", (await tab.call("labels", ".step")).at(-1))

@@ -1,5 +1,8 @@
 import test_tabs { BrowserTab, css, wait }
-import ./page_helpers { answer, open_game, save_game_7, small_screens }
+import ./page_helpers {
+  answer, buy, open_game, save_game_7, set_arrow, small_screens, study, text_of,
+}
+import ./sheet
 
 with test_tabs
 
@@ -56,6 +59,39 @@ test "on a small screen, all that's needed to aim is in sight, and so is the boa
   }
 
   expect tab.is_visible("See your bill")
+}
+
+test "on a small screen, the studied speed and the buttons for chalk are in sight, with nine lines" {
+  set_time_limit(120s)
+
+  tab = open_game(number: 7)
+  tab.set_frame_rate(2)
+  for letter in ["A", "D", "E", "G", "H", "I"] { buy(tab, letter) }
+  tab.press_in(css("#dial"), "up")
+  for place in 0..9 {
+    study(tab, sheet.letter(place))
+    tab.click("Chalk it")
+  }
+
+  study(tab, "C")
+  set_arrow(tab, -40, 80)
+  expect tab.count(css(".chalk-line")) == 9
+  expect text_of(tab, ".studying") == "Slot C backward at 89 mm/s"
+
+  for (width, height) in small_screens {
+    tab.resize(width, height)
+    tab.scroll_by(css("#dial"), 0.0, -5000.0)
+    for target in [
+      css(".glass"), css("#dial"), css(".score"), css(".studying"), "Chalk it", "Rub out",
+      "Aim at my chalk", "Lift the board",
+    ] {
+      expect (width, target, is_in_sight(tab, target, height)) == (width, target, true)
+    }
+
+    expect not tab.overflows_horizontally(css("html, .studying, .tools"))
+    expect tab.bounding_box(css(".glass")).width >= 200.0
+    expect tab.bounding_box(css(".disc")).width >= 140.0
+  }
 }
 
 test "nothing that a person presses makes the page panic" {
