@@ -18,8 +18,9 @@ const figures: List<Point> = [
   Point { x: 90.0, y: 4.0 }, Point { x: -98.0 },
 ]
 
-pub view ChalkLines(lines: List<ChalkLine>) {
-  live spots = letter_spots(lines)
+// `keep_off` has the points where something else would cover a letter.
+pub view ChalkLines(lines: List<ChalkLine>, keep_off: List<Point> = []) {
+  live spots = letter_spots(lines, figures + keep_off)
 
   for line in lines {
     <Chord class="chalk-line ink-{line.place}" across={line.across} speed={F64(line.speed)}/>
@@ -32,7 +33,7 @@ pub view ChalkLines(lines: List<ChalkLine>) {
 }
 
 // Each letter goes on its line, as near to an end as there's room for it.
-fn letter_spots(lines: [ChalkLine]) -> List<Point> {
+fn letter_spots(lines: [ChalkLine], taken: [Point]) -> List<Point> {
   var spots = List<Point>()
   for line in lines {
     (across, speed) = (F64(line.across), F64(line.speed))
@@ -40,15 +41,16 @@ fn letter_spots(lines: [ChalkLine]) -> List<Point> {
     choices = [-1.0, 1.0, -0.75, 0.75, -0.5, 0.5, -0.25, 0.25, 0.0].map(
       share => polar(across, speed) + polar(across + 90.0, share * end)
     )
-    spots.push(choices.max_by(spot => room_at(spot, spots)) else panic("there are nine choices"))
+    roomiest = choices.max_by(spot => min(room_at(spot, taken), room_at(spot, spots)))
+    spots.push(roomiest else panic("there are nine choices"))
   }
 
   spots
 }
 
-fn room_at(spot: Point, letters: [Point]) -> F64 {
+fn room_at(spot: Point, others: [Point]) -> F64 {
   var room = letter_room
-  for other in figures + letters { room = min(room, (spot - other).length()) }
+  for other in others { room = min(room, (spot - other).length()) }
   room
 }
 

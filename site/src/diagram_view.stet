@@ -2,6 +2,8 @@
 import ./angle
 import ./arrow { Arrow, top_speed }
 import ./blame
+import ./chalk { ChalkLine }
+import ./chalk_view { ChalkLines }
 import ./dial_parts { ArrowMark, DialFace, view_box }
 import ./narrowing { tolerance }
 import ./point { Point, polar }
@@ -9,8 +11,11 @@ import ./puzzle { Puzzle }
 import ./sheet { Place }
 import ./tag_view { Tag }
 
-// `places` are the slots to draw, in the order that they were opened.
-pub view Diagram(puzzle: Puzzle, places: List<Place>, answer: Arrow, culprit: Place?) {
+// `places` are the slots to draw, in the order that they were opened. `lines` has all of the chalk,
+// which appears with its slots.
+pub view Diagram(puzzle: Puzzle, places: List<Place>, lines: List<ChalkLine>, answer: Arrow, culprit: Place?) {
+  live landmarks = ([puzzle.motion, answer] + places.map(place => puzzle.suggestion(place))).map(Point.of)
+
   <svg
     viewBox={view_box}
     role="img"
@@ -29,6 +34,7 @@ pub view Diagram(puzzle: Puzzle, places: List<Place>, answer: Arrow, culprit: Pl
         for place in places { <BandEdges puzzle={puzzle} place={place}/> }
       </g>
     </DialFace>
+    <ChalkLines lines={lines.filter(line => places.has(line.place))} keep_off={@landmarks}/>
     for place in places {
       <path class="suggestion ink-{place}" d="M 0 0 L {Point.of(puzzle.suggestion(place)).svg()}"/>
     }

@@ -1,5 +1,8 @@
-/* The caption keeps room for two lines, so that the diagram stays still as it changes. */
+/* The caption keeps room for two lines, or four, so that the diagram stays still as it changes. */
 figcaption { min-height: 2.7em; color: var(--pencil); font-size: 0.87rem; line-height: 1.35 }
+figcaption.chalked { min-height: 5.4em }
+
+.chalk-worth { font-size: 0.87rem; line-height: 1.35 }
 
 .blame {
   padding: 0.55rem 0.7rem;

@@ -16,6 +16,8 @@ pub view Evidence(round: Round, answer: Arrow) {
   live places = round.open_places()
   live counts = narrowing.arrows_left(round)
   live culprit = blame.culprit(round, answer)
+  live lines = round.chalk_lines()
+  live chalk_points = round.chalk_points()
   var shown = 0
   var is_replaying = true
 
@@ -34,11 +36,22 @@ pub view Evidence(round: Round, answer: Arrow) {
   }
 
   <figure>
-    <Diagram puzzle={round.puzzle} places={@places[..@shown]} answer={answer} culprit={@culprit}/>
-    <figcaption>{caption(round, @places[..@shown].last())}</figcaption>
+    <Diagram
+      puzzle={round.puzzle}
+      places={@places[..@shown]}
+      lines={@lines}
+      answer={answer}
+      culprit={@culprit}
+    />
+    <figcaption class.chalked={not @lines.is_empty()}>
+      {caption(round, @places[..@shown].last())}
+    </figcaption>
   </figure>
   <div class="notes">
     <Blame round={round} answer={answer} culprit={@culprit}/>
+    if @chalk_points is some(points) {
+      <p class="chalk-worth">"Your chalk alone would have earned {points} for aim."</p>
+    }
     <div>
       <h3 id="narrowing">"Arrows that still fit"</h3>
       <ol aria-labelledby="narrowing">
@@ -65,6 +78,13 @@ fn caption(round: Round, latest: Place?) -> Text {
     else return "Before you look through a slot, any arrow on the dial could be the true one."
   suggestion = wording.suggestion(round.puzzle.slots[place], round.puzzle.motion)
   "Slot {letter(place)} suggested {suggestion}, but it fits any arrow that ends in its band."
+    + chalk_remark(round, place)
+}
+
+fn chalk_remark(round: Round, place: Place) -> Text {
+  chalked = round.chalked[place] else return ""
+  real = round.puzzle.slots[place].stripe_speed(round.puzzle.motion)
+  " You chalked it {wording.stripe_speed(chalked)}. Its stripes cross {wording.stripe_speed(real)}."
 }
 
 view StepName(place: Place?) {

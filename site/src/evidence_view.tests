@@ -5,7 +5,10 @@
 //   G     20°                     64.5     (-29, -79)
 //   C     340°                    42.6     (-62, -23)
 import test_tabs { BrowserTab, css, wait }
-import ./page_helpers { answer, buy, number_in, numbers_in, open_game, shift_of, text_of }
+import ./page_helpers {
+  answer, buy, chalk, chalk_lines, chalk_two_lines, number_in, numbers_in, open_game, shift_of,
+  text_of,
+}
 import ./point { Point }
 
 with test_tabs
@@ -173,4 +176,50 @@ test "a round slot's suggestion is printed at its stripes' speed, in game 7's se
   tab.click(css(".step", showing: "After slot H"))
   expect text_of(tab, "figcaption").starts_with("Slot H suggested 28 mm/s at 151°,")
   expect text_of(tab, ".blame").starts_with("Slot H misled you most. It suggested 28 mm/s at 151°,")
+}
+
+fn caption_after(tab: BrowserTab, letter: Str) -> Text {
+  tab.click(css(".step", showing: "After slot {letter}"))
+  text_of(tab, "figcaption")
+}
+
+test "a chalked slot's step draws its line and compares it with the truth, even after a reload" {
+  tab = open_game(number: 7)
+  chalk_two_lines(tab)
+  answer(tab, 65, -75)
+  if each(false, true) { tab.reload() }
+  expect text_of(tab, ".score, .chalk-worth")
+    == "Score 0 | Your chalk alone would have earned 9 for aim."
+  expect text_of(tab, ".blame")
+    == "Slot C misled you most. Its stripes cross at 47 mm/s, "
+      + "but your arrow would move them at 97 mm/s."
+
+  expect caption_after(tab, "C")
+    .ends_with("its band. You chalked it at 45 mm/s. Its stripes cross at 47 mm/s.")
+  expect chalk_lines(tab) == ["C 45 toward 30"]
+  expect caption_after(tab, "F").ends_with("its band.")
+  expect chalk_lines(tab) == ["B 47 toward 70", "C 45 toward 30"]
+  tab.click("At first 31,417")
+  expect chalk_lines(tab).is_empty()
+
+  wait(1.5s)
+  tab.click("Next window")
+  expect chalk_lines(tab).is_empty() and tab.is_disabled("Aim at my chalk")
+}
+
+test "one line is compared with the truth, even if it's backward, but isn't given a worth" {
+  tab = open_game(number: 7)
+  chalk(tab, "C", -40, 80)
+  answer(tab, 30, -40)
+  expect caption_after(tab, "C")
+    .ends_with("You chalked it backward at 89 mm/s. Its stripes cross at 47 mm/s.")
+  expect tab.count(css(".chalk-worth")) == 0
+}
+
+test "what the chalk was worth is for aim, so the slots that were bought aren't taken off" {
+  tab = open_game(number: 7)
+  buy(tab, "A")
+  for letter in ["C", "B", "F"] { chalk(tab, letter, 32, -36) }
+  answer(tab, 5, 0)
+  expect text_of(tab, ".chalk-worth") == "Your chalk alone would have earned 10 for aim."
 }
