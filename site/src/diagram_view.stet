@@ -4,17 +4,27 @@ import ./arrow { Arrow, top_speed }
 import ./blame
 import ./chalk { ChalkLine }
 import ./chalk_view { ChalkLines }
-import ./dial_parts { ArrowMark, DialFace, view_box }
+import ./dial_parts { ArrowMark, ArrowOutline, DialFace, view_box }
 import ./narrowing { tolerance }
 import ./point { Point, polar }
 import ./puzzle { Puzzle }
 import ./sheet { Place }
 import ./tag_view { Tag }
 
+// From a tag's middle to just past its edge.
+const tag_reach = 9.0
+
 // `places` are the slots to draw, in the order that they were opened. `lines` has all of the chalk,
 // which appears with its slots.
-pub view Diagram(puzzle: Puzzle, places: List<Place>, lines: List<ChalkLine>, answer: Arrow, culprit: Place?) {
-  live landmarks = ([puzzle.motion, answer] + places.map(place => puzzle.suggestion(place))).map(Point.of)
+pub view Diagram(
+  puzzle: Puzzle,
+  places: List<Place>,
+  lines: List<ChalkLine>,
+  answer: Arrow,
+  culprit: Place?,
+) {
+  live tags = places.map(place => tag_spot(puzzle, places, place))
+  live landmarks = [Point.of(puzzle.motion), Point.of(answer)] + @tags
 
   <svg
     viewBox={view_box}
@@ -40,18 +50,58 @@ pub view Diagram(puzzle: Puzzle, places: List<Place>, lines: List<ChalkLine>, an
     }
     if culprit is some(place) and places.has(place) {
       if blame.pull(puzzle.suggestion(place), puzzle.motion, answer) > 0 {
-        <Lure place={place} from={Point.of(answer)} to={Point.of(puzzle.suggestion(place))}/>
+        <Lure
+          place={place}
+          from={Point.of(answer)}
+          to={Point.of(puzzle.suggestion(place))}
+          tag={tag_spot(puzzle, places, place)}
+        />
       } else {
         <Gap puzzle={puzzle} place={place} answer={answer}/>
       }
     }
-    for place in places {
-      <Tag place={place} at={Point.of(puzzle.suggestion(place))} scale={0.55}/>
+    for i, place in places key place {
+      <path
+        class="leader ink-{place}"
+        d="M {Point.of(puzzle.suggestion(place)).svg()} L {@tags[i].svg()}"
+      />
     }
+    for i, place in places key place { <Tag place={place} at={@tags[i]} scale={0.55}/> }
     <ArrowMark tip={puzzle.motion} owner={:truth}/>
     <ArrowMark tip={answer} owner={:player}/>
     <circle class="hub" r="2.5"/>
+    if not places.is_empty() {
+      <Clearing truth={puzzle.motion} answer={answer} is_whole_band={places.size == 1}/>
+    }
   </svg>
+}
+
+// The area that still fits is painted again, over everything else, and the arrows are traced on it.
+// One slot leaves its whole band, which is too long to be hidden, and may hold all of a chalked
+// line. So that's only washed over.
+view Clearing(truth: Arrow, answer: Arrow, is_whole_band: Bool) {
+  <g class="clearing" class.wash={is_whole_band} mask="url(#still-possible)">
+    <circle r={top_speed}/>
+    <ArrowOutline tip={truth} owner={:truth}/>
+    <ArrowOutline tip={answer} owner={:player}/>
+  </g>
+}
+
+// A tag marks its slot's suggestion, or goes on past that until it's off the area that still fits.
+fn tag_spot(puzzle: Puzzle, places: [Place], place: Place) -> Point {
+  var spot = Point.of(puzzle.suggestion(place))
+  step = polar(spot.bearing(), 0.5)
+  while spot.length() < F64(top_speed) + tag_reach
+      and places.all(other => is_tag_on_band(puzzle, other, spot)) {
+    spot += step
+  }
+
+  spot
+}
+
+fn is_tag_on_band(puzzle: Puzzle, place: Place, spot: Point) -> Bool {
+  off_line = (spot - Point.of(puzzle.motion)).dot(polar(F64(puzzle.slots[place].across), 1.0))
+  off_line.abs() < on_dial(tolerance(puzzle, place)) + tag_reach
 }
 
 // A band lies along its slot's stripes. It's drawn level, moved up by the slot's reading, and
@@ -92,11 +142,11 @@ view RuledOut(puzzle: Puzzle, place: Place) {
   </g>
 }
 
-// A thread from the player's arrow to the suggestion that drew it.
-view Lure(place: Place, from: Point, to: Point) {
+// A thread from the player's arrow to the suggestion that drew it, and a ring round its tag.
+view Lure(place: Place, from: Point, to: Point, tag: Point) {
   <g class="lure ink-{place}">
     <path d="M {from.svg()} L {to.svg()}"/>
-    <circle cx={to.x} cy={to.y} r="10"/>
+    <circle cx={tag.x} cy={tag.y} r="10"/>
   </g>
 }
 

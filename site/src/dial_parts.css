@@ -17,6 +17,8 @@ text { fill: var(--pencil); font-size: 8px; text-anchor: middle; dominant-baseli
 .arrow { stroke: var(--soot); stroke-linejoin: round }
 .arrow.player { fill: var(--lamp) }
 .arrow.truth { fill: var(--soot) }
+.outline { fill: none; stroke: var(--soot); stroke-width: 0.4; stroke-opacity: 0.6; stroke-linejoin: round }
+.outline.of-player { stroke: #b98a1b; stroke-opacity: 0.9 }
 
 .legend { margin: 0; display: flex; flex-wrap: wrap; gap: 0 1.2rem; font-size: 0.95rem }
 

@@ -49,6 +49,14 @@ pub view ArrowMark(tip: Vector, owner: Owner, weight: F64 = 1.0) {
   />
 }
 
+pub view ArrowOutline(tip: Vector, owner: Owner) {
+  <path
+    class="outline of-{owner.name}"
+    transform="rotate({Point.of(tip).bearing()})"
+    d={upward_arrow(Point.of(tip).length(), 1.0)}
+  />
+}
+
 fn upward_arrow(length: F64, weight: F64) -> Text {
   (head, shaft) = (min(length, 9.0 * weight), 1.3 * weight)
   "M 0 {-length} l {head / 2.0} {head} H {shaft} V 0 H {-shaft} V {head - length} H {-head / 2.0} Z"

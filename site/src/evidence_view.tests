@@ -223,3 +223,26 @@ test "what the chalk was worth is for aim, so the slots that were bought aren't 
   answer(tab, 5, 0)
   expect text_of(tab, ".chalk-worth") == "Your chalk alone would have earned 10 for aim."
 }
+
+// test/fitting_area_shows.mjs reads the area's own pixels.
+test "a tag that would lie on the area that still fits goes on past it, and takes its ring along" {
+  tab = open_game()
+  for letter in ["A", "B", "D", "E", "H", "I"] { buy(tab, letter) }
+  answer(tab, 32, -57)
+  wait(2s)
+  leader = numbers_in(tab, ".leader.ink-1", "d")
+  (tip, tag) = (Point { x: leader[0], y: leader[1] }, Point { x: leader[2], y: leader[3] })
+  expect numbers_in(tab, ".suggestion.ink-1", "d")[2..] == leader[..2]
+  expect shift_of(tab, "figure .tag.ink-1") == tag and tag.bearing().is_near(tip.bearing(), 0.1)
+  expect 10.0 < tag.length() - tip.length() < 25.0
+
+  // With only C's band, its suggestion lies in the middle of the area.
+  lured = blame_in_game_7(27, -36)
+  lured.click(css(".step", showing: "After slot C"))
+  ring = Point {
+    x: number_in(lured, ".lure circle", "cx"),
+    y: number_in(lured, ".lure circle", "cy"),
+  }
+
+  expect (ring - shift_of(lured, "figure .tag")).length() < 0.01 and ring.length() > 80.0
+}

@@ -14,7 +14,7 @@
 
   const all = selector => [...document.querySelectorAll(selector)]
   const labelOf = element => element.ariaLabel ?? element.textContent
-  const dye = document.createElement("style")
+  const dye = document.createElement("style"), hiding = document.createElement("style")
 
   async function until(find) {
     while (!find()) await nextFrame()
@@ -148,6 +148,13 @@
       await settle()
     },
 
+    // Hides what a selector matches, and shows again what was hidden before.
+    async hide(selector) {
+      hiding.textContent = `${selector} { visibility: hidden }`
+      document.head.append(hiding)
+      await settle()
+    },
+
     // While this is on, a fade or a shutter that starts gets no further.
     async holdFades(isOn) {
       holdsFades = isOn
@@ -189,6 +196,15 @@
         const area = areaOf(selector), pixels = pixelsOf(screen, area)
         return indexesInside(all(selector)[0], area).map(at => pixels[at])
       })
+    },
+
+    // The least of a picture's red, green and blue, at each of some points in an <svg>'s own units.
+    async whitenessAt(selector, points, picture) {
+      const area = areaOf(selector), pixels = pixelsOf(await bitmapOf(picture), area)
+      const matrix = toPixels(all(selector)[0], area)
+      return points.map(([x, y]) => matrix.transformPoint({ x, y }))
+        .map(({ x, y }) => pixels[Math.floor(y) * area[2] + Math.floor(x)])
+        .map(color => Math.min(color & 255, color >> 8 & 255, color >> 16 & 255))
     },
 
     // Scrolls this many screenfuls past an element's top, and says whether there's more below.
