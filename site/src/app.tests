@@ -105,9 +105,11 @@ test "nothing that a person presses makes the page panic" {
   tab.run_random_steps(25)
 }
 
-// Every slot is bought in every window, which gives the longest lists and the widest figures.
+// Every slot is bought in every window, and one is chalked, which gives the longest lists and the
+// widest figures.
 fn open_spendthrift_game(windows: Int, is_answered: Bool = false) -> BrowserTab {
-  buys = List.filled_by(9, place => "\{\"buy\":{place}\}").join(",")
+  buys =
+    List.filled_by(9, place => "\{\"buy\":{place}\},").join("") + `{"chalk":[0,{"x":-99,"y":-10}]}`
   reply = `{"answer":{"x":-99,"y":-10}}`
   finished = "{buys},{reply},\"go_on\",".repeat(windows)
   latest = if is_answered { "{buys},{reply}" } else { buys }

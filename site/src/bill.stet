@@ -8,7 +8,18 @@ import ./round { Round, aim_points }
 import ./sheet
 import ./wording
 
-pub data Line { window: Text, misled_by: Text, miss: Int, aim: Int, slots: Int, points: Int }
+pub const chalk_note = "† with chalk"
+
+pub data Line {
+  window: Text,
+  misled_by: Text,
+  miss: Int,
+  aim: Int,
+  slots: Int,
+  points: Int,
+  used_chalk: Bool,
+}
+
 pub Line is fields.Fields
 
 // There's a line for each window that has been answered.
@@ -41,6 +52,7 @@ fn line(round: Round, level: Level) -> Line? {
     aim: aim_points(miss),
     slots: -round.bought.size,
     points: round.points(),
+    used_chalk: round.used_chalk,
   }
 }
 
@@ -52,6 +64,7 @@ spec fn itemises(line: Line, round: Round, level: Level) -> Bool {
     and line.aim == round.earned()
     and line.slots == -round.bought.size
     and line.points == line.aim + line.slots
+    and line.used_chalk == round.used_chalk
 }
 
 proof fn adds_up(items: [Line], rounds: [Round]) {
@@ -70,11 +83,18 @@ pub table rank(total: Int) -> Str {
   else    => "Floor sweeper"
 }
 
+pub fn marked_points(points: Int, used_chalk: Bool) -> Text {
+  wording.signed(points) + if used_chalk { "†" } else { "" }
+}
+
+pub fn needs_chalk_note(game: Game) -> Bool { game.rounds.any(round => round.used_chalk) }
+
 // This is for a friend, so it gives away no directions.
 pub fn summary(number: GameNumber, game: Game, link: Str) -> Text {
-  points = game.rounds.map(round => wording.signed(round.points())).join(" · ")
+  points = game.rounds.map(round => marked_points(round.points(), round.used_chalk)).join(" · ")
+  note = if needs_chalk_note(game) { " ({chalk_note})" } else { "" }
   "💈 Behind the Barber’s Window, game {number}\n"
-    + "{points} = {wording.signed(game.total())} of {best_total}, {rank(game.total())}\n{link}"
+    + "{points} = {wording.signed(game.total())} of {best_total}, {rank(game.total())}{note}\n{link}"
 }
 
 expect [50, 45, 44, 30, 29, -34].map(rank)

@@ -26,6 +26,7 @@ h2 { margin: 0; outline: none; font: 700 clamp(1.8rem, 5vw, 2.5rem)/1.2 var(--fo
 
 .items { width: 100%; --border: var(--rule) }
 .items :global(:is(th, td)) { background: var(--paper) }
+.footnote { justify-self: end; margin: 0; color: var(--pencil); font-size: 0.87rem }
 
 /* A phone only has room for the sum. */
 @media (width < 34rem) {

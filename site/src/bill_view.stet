@@ -23,6 +23,7 @@ pub view Bill(number: GameNumber, game: Game, on.play_again) {
     </div>
     <Legend truth="The sheet" player="You"/>
     <Items lines={bill.lines(game)}/>
+    if bill.needs_chalk_note(game) { <p class="footnote">{bill.chalk_note}</p> }
     <footer>
       <button on.click={await copy_result(number, game)}>
         <Icon name={icons.clipboard}/>"Copy result"
@@ -72,7 +73,7 @@ view Items(lines: List<bill.Line>) {
     view cell(line, field) {
       match field {
         "slots" => "{signed(line.slots)}"
-        "points" => <b>{signed(line.points)}</b>
+        "points" => <b>{bill.marked_points(line.points, line.used_chalk)}</b>
         else => "{@table.cell_text(line, field)}"
       }
     }

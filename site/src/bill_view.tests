@@ -1,6 +1,6 @@
 // Game 1's sheets slide at (32, -57), (-37, 51), (36, 67), (51, -4) and (40, -32).
 import test_tabs { BrowserTab, css, open_blank_tab, wait }
-import ./page_helpers { answer, arrow_tip, buy, open_game, text_of }
+import ./page_helpers { answer, arrow_tip, buy, chalk, open_game, rub_out, study, text_of }
 
 with test_tabs
 
@@ -32,7 +32,7 @@ test "the bill itemises a whole game, and its total is the score" {
     "The cut-throat None 3 10 0 10",
   ]
   expect text_of(tab, "h2") == "Journeyman" and text_of(tab, ".total") == "33 of 50 points"
-  expect text_of(tab, ".score") == "Score 33"
+  expect text_of(tab, ".score") == "Score 33" and not tab.has_text(css(".bill"), "†")
   expect arrow_tip(tab, ".cameos svg:nth-child(3) .truth") == (36.0, 67.0)
   expect arrow_tip(tab, ".cameos svg:nth-child(3) .player") == (60.0, -20.0)
 }
@@ -55,6 +55,35 @@ test "the result is copied with a link to the same game" {
     == ["💈 Behind the Barber’s Window, game 1", "9 · 8 · −2 · 8 · 10 = 33 of 50, Journeyman"]
   expect lines[2].starts_with("http") and lines[2].ends_with("/?game=1")
   expect tab.is_visible("Copied, with a link to the same five windows.")
+}
+
+test "a window that ever had chalk is marked, on the bill and in the copied result" {
+  tab = open_game(number: 7)
+  chalk(tab, "C", 30, -40)
+  answer(tab, 30, -40)
+  tab.click("Next window")
+
+  chalk(tab, "H", 30, -40)
+  rub_out(tab, "H")
+  answer(tab, 30, -40)
+  wait(2s)
+  expect tab.count(css(".band")) == 2 and tab.count(css(".chalk-line, .chalk-worth")) == 0
+  tab.click(css(".step", showing: "After slot H"))
+  expect text_of(tab, "figcaption")
+    == "Slot H suggested 28 mm/s at 151°, but it fits any arrow that ends in its band."
+  tab.click("Next window")
+
+  study(tab, "H")
+  for _ in 0..3 {
+    answer(tab, 30, -40)
+    tab.click(css("footer button"))
+  }
+
+  expect text_of(tab, "tbody tr > :last-child") == "10† | 0† | 0 | 0 | 4"
+  expect tab.is_visible("† with chalk")
+  tab.click("Copy result")
+  expect (tab.copied() else "").lines()[1]
+    == "10† · 0† · 0 · 0 · 4 = 14 of 50, Floor sweeper († with chalk)"
 }
 
 test "another game is one that hasn't been started, even if only one is left" {
