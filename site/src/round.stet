@@ -1,6 +1,6 @@
 // One window: the slots that have been bought and chalked, the answer, and what that scores.
 import ./arrow { Arrow }
-import ./chalk { ChalkLine, best_fit }
+import ./chalk { ChalkLine, best_fit, error, good_fit_is_near, squares }
 import ./puzzle { Puzzle }
 import ./sheet { Place, place_count }
 import ./vector
@@ -70,6 +70,20 @@ pub fn Round.rub_out(edit self, place: Place) {
 
 // In the order of their letters.
 pub fn Round.chalk_lines(self) -> List<ChalkLine> {
+  claim result == lines_before(self, place_count)
+
+  // Each chalked slot has one line, and there are no others.
+  claim result.size <= place_count
+  claim every line in result {
+    @chalked[line.place] == line.speed and line.across == @puzzle.slots[line.place].across
+  }
+
+  claim every place: Place {
+    @chalked[place] is none or any line in result { line.place == place }
+  }
+
+  claim every i in 1..result.size { result[i - 1].place < result[i].place }
+
   var lines = List<ChalkLine>()
   for place in 0..place_count {
     speed = @chalked[place] else continue
@@ -142,4 +156,70 @@ fn after_answering(round: Round, arrow: Arrow) -> Round {
 pub proof fn closer_is_never_worse(near: Int, far: Int) {
   require 0 <= near <= far
   claim aim_points(near) >= aim_points(far)
+}
+
+// Two rounds with the same chalk have the same lines, and so the same aim, if their open slots'
+// stripes advance the same ways. Their sheets, their slots' shapes and their shut slots may differ.
+pub proof fn chalk_gives_nothing_away(a: Round, b: Round) {
+  require a.chalked == b.chalked
+  require every place in a.open_places() {
+    a.puzzle.slots[place].across == b.puzzle.slots[place].across
+  }
+
+  claim a.chalk_lines() == b.chalk_lines()
+  claim best_fit(a.chalk_lines()) == best_fit(b.chalk_lines())
+
+  lines_agree(a, b, place_count)
+}
+
+// The lines of the places before `end`.
+spec fn lines_before(round: Round, end: Int) -> [ChalkLine] {
+  decreases max(end, 0)
+
+  place = Place.of(end - 1) else return []
+  speed = round.chalked[place] else return lines_before(round, place)
+  lines_before(round, place)
+    + [ChalkLine { place, across: round.puzzle.slots[place].across, speed }]
+}
+
+proof fn lines_agree(a: Round, b: Round, end: Int) {
+  require a.chalked == b.chalked
+  require every place in a.open_places() {
+    a.puzzle.slots[place].across == b.puzzle.slots[place].across
+  }
+
+  claim lines_before(a, end) == lines_before(b, end)
+
+  if end > 0 { lines_agree(a, b, end - 1) }
+}
+
+// Whoever chalks the opening slots, and any others, at their real whole speeds can aim for a 10.
+pub proof fn true_chalk_earns_ten(round: Round) {
+  require every place in round.puzzle.opening { round.chalked[place] is not none }
+  require every place: Place {
+    round.chalked[place] is none
+      or round.chalked[place] == round.puzzle.slots[place].stripe_speed(round.puzzle.motion)
+  }
+
+  claim round.chalk_points() == 10
+
+  (lines, motion) = (round.chalk_lines(), round.puzzle.motion)
+  prove every line in lines { error(line, motion).abs() <= 500 }
+  prove any a in 0..lines.size {
+    any b in 0..lines.size {
+      40 <= (lines[a].across - lines[b].across).floor_mod(180) <= 140
+    }
+  }
+
+  best = best_fit(lines) else return
+  prove squares(lines, best) <= squares(lines, motion)
+  prove every a in 0..lines.size {
+    every b in 0..lines.size {
+      not (40 <= (lines[a].across - lines[b].across).floor_mod(180) <= 140) or round.miss(best) < 5
+    }
+  } by {
+    if 40 <= (lines[a].across - lines[b].across).floor_mod(180) <= 140 {
+      good_fit_is_near(lines, a, b, motion, best)
+    }
+  }
 }
