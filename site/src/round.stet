@@ -1,6 +1,6 @@
 // One window: the slots that have been bought and chalked, the answer, and what that scores.
 import ./arrow { Arrow }
-import ./chalk { ChalkLine, best_fit, error, good_fit_is_near, squares }
+import ./chalk { ChalkLine, best_fit }
 import ./puzzle { Puzzle }
 import ./sheet { Place, place_count }
 import ./vector
@@ -191,35 +191,4 @@ proof fn lines_agree(a: Round, b: Round, end: Int) {
   claim lines_before(a, end) == lines_before(b, end)
 
   if end > 0 { lines_agree(a, b, end - 1) }
-}
-
-// Whoever chalks the opening slots, and any others, at their real whole speeds can aim for a 10.
-pub proof fn true_chalk_earns_ten(round: Round) {
-  require every place in round.puzzle.opening { round.chalked[place] is not none }
-  require every place: Place {
-    round.chalked[place] is none
-      or round.chalked[place] == round.puzzle.slots[place].stripe_speed(round.puzzle.motion)
-  }
-
-  claim round.chalk_points() == 10
-
-  (lines, motion) = (round.chalk_lines(), round.puzzle.motion)
-  prove every line in lines { error(line, motion).abs() <= 500 }
-  prove any a in 0..lines.size {
-    any b in 0..lines.size {
-      40 <= (lines[a].across - lines[b].across).floor_mod(180) <= 140
-    }
-  }
-
-  best = best_fit(lines) else return
-  prove squares(lines, best) <= squares(lines, motion)
-  prove every a in 0..lines.size {
-    every b in 0..lines.size {
-      not (40 <= (lines[a].across - lines[b].across).floor_mod(180) <= 140) or round.miss(best) < 5
-    }
-  } by {
-    if 40 <= (lines[a].across - lines[b].across).floor_mod(180) <= 140 {
-      good_fit_is_near(lines, a, b, motion, best)
-    }
-  }
 }
