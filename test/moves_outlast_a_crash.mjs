@@ -5,7 +5,7 @@ import { test } from "node:test"
 import { setTimeout as sleep } from "node:timers/promises"
 import { withSittings } from "./support/chromium.mjs"
 
-const standing = async tab => (await tab.call("labels", ".score, .slot.open, h2")).join(" | ")
+const standing = async tab => (await tab.call("labels", ".score, .slot.open, h2, #dial .chalk-letter")).join(" | ")
 
 // What a crash took comes back a moment after the page opens.
 async function expectStanding(tab, expected) {
@@ -19,8 +19,21 @@ async function answer(tab) {
   await tab.call("click", "Lift the board")
 }
 
+async function chalk(tab) {
+  await tab.call("pressOnDial", "ArrowUp", 8)
+  await tab.call("click", "Study slot C")
+  await tab.call("click", "Chalk it")
+}
+
+async function rubOut(tab) {
+  await tab.call("click", "Study slot C")
+  await tab.call("click", "Rub out")
+}
+
 const moves = [
   [tab => tab.call("click", "Open slot E for 1 point"), "Score −1 | B | C | E | F | A quick trim"],
+  [chalk, "Score −1 | B | C | E | F | A quick trim | C"],
+  [rubOut, "Score −1 | B | C | E | F | A quick trim"],
   [answer, "Score 9 | B | C | E | F | Razor sharp! 4 mm/s out."],
   [tab => tab.call("click", "Next window"), "Score 9 | E | H | Short back and sides"],
 ]
@@ -38,5 +51,5 @@ const sitting = at => async tab => {
   await sleep(3000)
 }
 
-test("a crash doesn't refund a slot, take back an answer or go back a window", () =>
-  withSittings({}, [0, 1, 2, 3].map(sitting)))
+test("a crash doesn't refund a slot, undo chalk, take back an answer or go back a window", () =>
+  withSittings({}, [0, 1, 2, 3, 4, 5].map(sitting)))

@@ -79,7 +79,12 @@ async function watchWindow(tab, window) {
   for (const price of await tab.call("labels", ".price")) await tab.call("click", price)
   equal(await watch([0, 250, 500, 750, 1000, 1250], [stroke, 2 * stroke]), 9)
 
+  // The bars of a slot that's being studied have to stay off all nine.
   await tab.call("pressOnDial", "ArrowUp", 8)
+  await tab.call("click", "Study slot E")
+  equal((await tab.call("labels", ".bars")).length, 1)
+  equal(await watch([now + 100, now + 600], []), 9)
+
   await tab.call("click", "Lift the board")
   await waitUntil(now + 1500)
   await tab.call("click", "Lower the board and look again")

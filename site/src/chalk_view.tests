@@ -73,6 +73,29 @@ test "a line that only touches the rim is still drawn" {
   expect tab.attribute(css(".chalk-line"), "d") == "M -28.57 0 H 28.57"
 }
 
+// All that studying and chalk have drawn or said, a second after the same steps.
+fn after_same_steps(number: Int) -> List<Text?> {
+  tab = open_game(number: number)
+  chalk_two_lines(tab)
+  tab.click("Aim at my chalk")
+  study(tab, "C")
+  wait(1s)
+  [
+    text_of(tab, ".reading, .studying, .stake, .score"),
+    chalk_lines(tab).join(", "),
+    tab.attribute(css(".chalk-letter.ink-2"), "x"),
+    tab.attribute(css(".study-line"), "transform"),
+    tab.attribute(css("#bars"), "patternTransform"),
+    tab.attribute(css("#bars"), "height"),
+  ]
+}
+
+// In games 107 and 3215, C's and B's stripes advance as they do in game 7, but the sheets slide at
+// (0, -80) and (78, -3).
+test "the bars, the lines and the aim are the same, whatever the sheet is really doing" {
+  expect after_same_steps(each(107, 3215)) == after_same_steps(7)
+}
+
 // Goes to a control as someone with no pointer would.
 fn tab_to(tab: BrowserTab, target: Str, key: Str = "tab") {
   for _ in 0..20 {
