@@ -41,11 +41,11 @@
     "figure notes" 1fr
     "studying notes" auto
     "tools notes" auto
-    "footer footer" auto / minmax(16rem, 1.4fr) minmax(0, 1fr);
+    "footer footer" auto / minmax(16rem, 1.6fr) minmax(0, 1fr);
 }
 
 /* The dial gives way, on a screen that's too short for all that's under it. */
-.paper.aiming > figure { justify-self: center; width: min(100%, 100svh - var(--rest, 27rem)) }
+.paper.aiming > figure { justify-self: center; width: min(100%, 100svh - var(--rest, 26.5rem)) }
 
 .reading { color: var(--soot); font-size: 0.95rem }
 
@@ -84,7 +84,7 @@
 .steps li::marker { color: var(--red); font-weight: 700 }
 
 @media (height < 44rem) {
-  .paper.aiming { --rest: 24.5rem }
+  .paper.aiming { --rest: 23.5rem }
   .steps { gap: 0.4rem; font-size: 0.87rem }
 }
 
