@@ -2,7 +2,7 @@
 import ./angle { Angle }
 import ./arrow { Arrow }
 import ./chalk { ChalkLine, best_fit, error, squares }
-import ./round { Round }
+import ./round { Round, aim_points }
 import ./sheet { Place }
 import ./vector { Vector }
 
@@ -14,6 +14,7 @@ pub proof fn true_chalk_earns_ten(round: Round) {
       or round.chalked[place] == round.puzzle.slots[place].stripe_speed(round.puzzle.motion)
   }
 
+  claim best_fit(round.chalk_lines()) is some(aim) and aim_points(round.miss(aim)) == 10
   claim round.chalk_points() == 10
 
   (lines, motion) = (round.chalk_lines(), round.puzzle.motion)
