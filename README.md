@@ -23,6 +23,7 @@ It's written in Stet, whose pages are experimental, and has only been tried in C
 - Two tabs that save within a few milliseconds may lose a move, since the browser has no lock on that storage.
 - If a save fails, the page only gives a notice. The game goes on, but a reload loses the moves that weren't saved.
 - If what's saved is damaged, the diary of moves starts empty.
+- A version of the page from before chalk can't read a diary that has any, and takes it for damaged. So reload a tab that's still open on that version before playing in it.
 
 ## The rules, and how they're checked
 
@@ -72,18 +73,27 @@ The proofs are about the rules' code, and don't rule out a panic. They stop at t
 - Proved: each count is of the dial's arrows that lie in all of the bands so far. The counts never rise, and never reach zero.
 - Only tested: that no arrow is counted twice, and drawing the bands.
 
-**Nothing in the diagram hides the area that still fits.**
+**Nothing in the diagram hides the area that still fits.** From the second slot on, it's painted white over everything else, with only the two arrows' outlines traced on it. The first slot leaves its whole band, where a good chalk line lies from end to end, so what crosses that shows through faintly. A tag that would touch the area moves outward until it's clear. None of this is proved.
+- test/fitting_area_shows.mjs reads the area's pixels after each of nine chalked slots, in three windows. They include game 1's first.
 
-**Until the answer, pressing an open slot studies it.** Pressing it again stops, a double click is one press, and buying a slot changes nothing about it. With an arrow, the lights become bars, 60 mm apart, which lie along that slot's stripes and cross at the speed that the arrow would give them. The dial shows that speed, and a dashed line through the arrow's tip. Studying isn't a move, so it isn't saved.
+**Until the answer, pressing an open slot studies it.** Pressing it again stops, a double click is one press, and buying a slot changes nothing about it. With an arrow, the lights become bars, 60 mm apart, which lie along that slot's stripes and cross at the speed that the arrow would give them. The dial shows that speed, and a dashed line through the arrow's tip. Studying isn't a move, so it isn't saved. None of this is proved, except how the speed is rounded.
+- Page tests read the bars and the line back, and test/slots_show_only_stripes.mjs finds no bar in any slot. test/chalk_takes_one_press.mjs doubles each press, by mouse and by finger.
 
 **Only an open slot can be chalked, and chalk is free.** "Chalk it" keeps the studied speed as the slot's line, in place of any that it had, and "Rub out" removes it. Both are moves, which end the studying and leave the arrow alone. Chalk never opens a slot or changes the score, and it can't change after the answer. The diagram then draws each line at its slot's step, and says what "Aim at my chalk" was worth. A window that ever had chalk gets a † on the bill and in the copied result.
+- Proved: until the answer, chalking an open slot gives it the whole speed that the arrow would give its stripes, and rubbing out removes that. Neither changes another line, opens a slot or changes the score. No other move changes chalk, a shut slot never has any, and none changes after the answer.
+- Proved: a window starts with no chalk, is marked by its first line, and stays marked. A finished game's bill has each window's mark.
+- Only tested: the buttons, which end the studying and give the focus back to the slot, and drawing the lines, the captions and the †.
 
 **"Aim at my chalk" picks the arrow that fits two lines or more best.** That's the one with the least sum of squared differences between each line's speed and the unrounded speed that it would give those stripes. A tie goes to the shortest, then the highest, then the leftmost. If the opening slots, and any others, are all chalked at their real whole speeds, it earns 10.
+- Proved: all of that, for every puzzle. It chooses among all the arrows on the dial but the one of no length, which can't be submitted. The speeds that it compares come from the table of sines.
+- Only tested: that the button sets that arrow, and that the page says what it was worth.
 
 **Until the answer, nothing says whether you're right.** The bars, the lines and "Aim at my chalk" depend only on what you did, and on which way the open slots' stripes lie and advance.
+- Proved: two windows with the same chalk have the same lines and the same aim, so long as their open slots' stripes advance the same ways.
+- Only tested: the drawings. The same steps give the same bars, lines and words in three games whose sheets slide quite differently.
 
 **A round fits a small screen.** From 320 by 550 upright, or from 568 by 320 sideways, the whole board, the whole dial, the score, the studied speed, the three buttons for chalk and "Lift the board" are in sight together. The board is at least 200 pixels wide, the dial's disc 140, and the type on the dial and the diagram at least 10 high. The page scrolls the board into sight whenever it lifts. None of this is proved.
-- test/round_fits_the_screen.mjs measures all five windows on 138 screens, which include both sides of each breakpoint. That's with the usual text size, and the fonts of the machine that runs it.
+- test/round_fits_the_screen.mjs measures all five windows on 138 screens, which include both sides of each breakpoint. Each of those is also tried while studying, with nine lines. That's with the usual text size, and the fonts of the machine that runs it.
 
 **No reload takes away a game that has a move in it.** Once the game on screen has one, the address gets its number, with no extra step for Back. A game that isn't today's offers the link "Play today's game". A page that's left open over midnight keeps its game, and within a minute stops calling it today's and offers the link. None of this is proved.
 - Page tests reload after midnight, for each way that a game can come by a move, and leave a page open for two midnights.
@@ -97,14 +107,15 @@ The proofs are about the rules' code, and don't rule out a panic. They stop at t
 
 ## The code
 
-It's all in site/src. A file's tests and styles are beside it, and whole_game.tests plays the page from start to finish. The scripts in test/ that drive Chromium are in JavaScript, since a page test can't read the screen's pixels, kill the browser, or send a pointer's events one at a time. They find Chromium by `CHROME_PATH`, or as `chromium` on the PATH.
+It's all in site/src. A file's tests and styles are beside it, studying.tests covers the views that studying joins, and whole_game.tests plays the page from start to finish. The scripts in test/ that drive Chromium are in JavaScript, since a page test can't read the screen's pixels, kill the browser, or send a pointer's events one at a time. They find Chromium by `CHROME_PATH`, or as `chromium` on the PATH.
 
 | Files | What they have |
 |-|-|
 | vector, angle, arrow, slot | Whole-number geometry, and what one slot shows |
 | sheet, stage | Where the sheet and the board are at each moment |
 | puzzle, level, dealer | What makes a puzzle fair, and dealing one from a game's number |
-| round, game, diary | Buying, answering, scoring, and what's saved |
+| round, game, diary | Buying, chalking, answering, scoring, and what's saved |
+| chalk, true_chalk | The arrow that fits the chalk best, and the proof that true lines earn 10 |
 | narrowing, blame, bill | What the diagram and the last screen say |
 | session, second_press | The page's state, and dropping the second half of a double click |
 | app, dial_parts, point, wording, and each `_view` | The drawings and their words |
