@@ -7,6 +7,8 @@ A game about the illusion that makes a barber's pole seem to climb. A patchwork 
 3. If you're in doubt, press a shuttered slot to open it, for one point.
 4. Lift the board. A diagram replays how each slot narrowed the possibilities, and names the one that misled you most.
 
+Until then, "Undo", Ctrl+Z or ⌘Z takes back your latest change to the arrow or the chalk.
+
 A game is five windows. Each day has its own, and `?game=123` opens any of 9,999, so a friend can play the one that you did. The browser keeps your moves.
 
 It's written in Stet, whose pages are experimental, and has only been tried in Chromium. It needs Node 22.15 or later.
@@ -88,11 +90,19 @@ The proofs are about the rules' code, and don't rule out a panic. They stop at t
 - Proved: all of that, for every puzzle. It chooses among all the arrows on the dial but the one of no length, which can't be submitted. The speeds that it compares come from the table of sines.
 - Only tested: that the button sets that arrow, and that the page says what it was worth.
 
+**Undoing a step puts the arrow or the line back exactly as it was just before.** Until the answer, each press of "Undo" takes back the latest step in this window, however many there are. So does Ctrl+Z or ⌘Z, unless the help is open. There's no redo.
+- A step is a drag or a tap on the dial, "Aim at my chalk", a run of arrow keys with no other step or undo among them, "Chalk it" or "Rub out". One that leaves the arrow or the line as it found it isn't a step.
+- Studying, pausing and buying a slot aren't steps, so they don't end a run of keys, and an undo leaves them as they are. A slot is never refunded, and a window keeps its † even if all of its chalk is undone.
+- Whatever moves the arrow during a drag is part of that drag. An undo during a drag ends it, as if it had been let go first.
+- A new window, a reload, or another tab's move in this game leaves nothing to undo.
+
+**After an undo, a reload shows the same lines and the same score.** A line is put back by chalking it again or rubbing it out, which is saved as any chalk is.
+
 **Until the answer, nothing says whether you're right.** The bars, the lines and "Aim at my chalk" depend only on what you did, and on which way the open slots' stripes lie and advance.
 - Proved: two windows with the same chalk have the same lines and the same aim, so long as their open slots' stripes advance the same ways.
 - Only tested: the drawings. The same steps give the same bars, lines and words in three games whose sheets slide quite differently.
 
-**A round fits a small screen.** From 320 by 550 upright, or from 568 by 320 sideways, the whole board, the whole dial, the score, the studied speed, the three buttons for chalk and "Lift the board" are in sight together. The board is at least 200 pixels wide, the dial's disc 140, and the type on the dial and the diagram at least 10 high. The page scrolls the board into sight whenever it lifts. None of this is proved.
+**A round fits a small screen.** From 320 by 550 upright, or from 568 by 320 sideways, the whole board, the whole dial, the score, the studied speed, the three buttons for chalk, "Undo" and "Lift the board" are in sight together. The board is at least 200 pixels wide, the dial's disc 140, and the type on the dial and the diagram at least 10 high. The page scrolls the board into sight whenever it lifts. None of this is proved.
 - test/round_fits_the_screen.mjs measures all five windows on 138 screens, which include both sides of each breakpoint. Each of those is also tried while studying, with nine lines. That's with the usual text size, and the fonts of the machine that runs it.
 
 **No reload takes away a game that has a move in it.** Once the game on screen has one, the address gets its number, with no extra step for Back. A game that isn't today's offers the link "Play today's game". A page that's left open over midnight keeps its game, and within a minute stops calling it today's and offers the link. None of this is proved.
