@@ -4,6 +4,7 @@ import ./arrow { Arrow }
 import ./chalk { best_fit, can_aim_at }
 import ./chalk_view { ChalkLines, StudyLine }
 import ./dial_view { Dial }
+import ./draft { Gesture }
 import ./game { Move }
 import ./level { Level, hint }
 import ./round { Round, best_aim }
@@ -11,8 +12,8 @@ import ./sheet { Place, letter }
 import ./vector { Vector }
 import ./wording
 
-pub view Aiming(round: Round, level: Level, edit aim: Arrow, studied: Place?, on.move: Move) {
-  live has_arrow = @aim != Vector {}
+pub view Aiming(round: Round, level: Level, aim: Arrow, studied: Place?, on.move: Move, on.steer: Gesture) {
+  live has_arrow = aim != Vector {}
   live lines = round.chalk_lines()
   live can_rub_out = studied is some(place) and round.chalked[place] is not none
 
@@ -21,24 +22,24 @@ pub view Aiming(round: Round, level: Level, edit aim: Arrow, studied: Place?, on
     <h2 tabindex="-1" autofocus>{level.title}</h2>
     <p class="hint">{hint(level)}</p>
   </header>
-  <figure on.keydown.enter={if @has_arrow { on.move(:answer(@aim)) }}>
-    <Dial aim={edit @aim}>
+  <figure on.keydown.enter={if @has_arrow { on.move(:answer(aim)) }}>
+    <Dial aim={aim} on.steer={on.steer(value)}>
       <ChalkLines lines={@lines}/>
       if @has_arrow and studied is some(place) {
-        <StudyLine place={place} slot={round.puzzle.slots[place]} aim={@aim}/>
+        <StudyLine place={place} slot={round.puzzle.slots[place]} aim={aim}/>
       }
     </Dial>
     <figcaption class="reading" role="status">
-      if @has_arrow { "Your arrow: {wording.velocity(@aim)}" } else { "No arrow yet" }
+      if @has_arrow { "Your arrow: {wording.velocity(aim)}" } else { "No arrow yet" }
     </figcaption>
   </figure>
   <p class="studying" class.active={studied is not none} role="status">
-    {study_caption(round, studied, @aim)}
+    {study_caption(round, studied, aim)}
   </p>
   <div class="tools">
     <button
       disabled={studied is none or not @has_arrow}
-      on.click={if studied is some(place) { on.move(:chalk(place, @aim)) }}
+      on.click={if studied is some(place) { on.move(:chalk(place, aim)) }}
     >
       "Chalk it"
     </button>
@@ -50,7 +51,7 @@ pub view Aiming(round: Round, level: Level, edit aim: Arrow, studied: Place?, on
     </button>
     <button
       disabled={not can_aim_at(@lines)}
-      on.click={if best_fit(@lines) is some(best) { @aim = best }}
+      on.click={if best_fit(@lines) is some(best) { on.steer(:jump(best)) }}
     >
       "Aim at my chalk"
     </button>
@@ -68,7 +69,7 @@ pub view Aiming(round: Round, level: Level, edit aim: Arrow, studied: Place?, on
     <p class="stake">
       "Worth up to " <strong>{wording.points(best_aim - round.bought.size)}</strong>
     </p>
-    <button class="primary" disabled={not @has_arrow} on.click={on.move(:answer(@aim))}>
+    <button class="primary" disabled={not @has_arrow} on.click={on.move(:answer(aim))}>
       <Icon name={icons.arrow_up_from_line}/>"Lift the board"
     </button>
   </footer>

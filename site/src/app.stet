@@ -23,7 +23,11 @@ view Page() {
           key="{session.number}-{session.game.current}"
           round={round}
           level={Level.all[session.game.current]}
+          aim={session.aim}
+          can_undo={session.can_undo}
           on.move={session.play(value)}
+          on.steer={session.steer(value)}
+          on.undo={session.undo()}
         />
       } else {
         <Bill number={session.number} game={session.game} on.play_again={session.start_another()}/>

@@ -2,16 +2,23 @@
 import ./aiming_view { Aiming }
 import ./arrow { Arrow }
 import ./debrief_view { Debrief }
+import ./draft { Gesture }
 import ./game { Move }
 import ./level { Level }
 import ./round { Round }
 import ./sheet { Place }
-import ./vector { Vector }
 import ./window_view { ShopWindow }
 
 // This shows one round, so give it a key that changes with the round.
-pub view RoundScreen(round: Round, level: Level, on.move: Move) {
-  var aim: Arrow = Vector {}
+pub view RoundScreen(
+  round: Round,
+  level: Level,
+  aim: Arrow,
+  can_undo: Bool,
+  on.move: Move,
+  on.steer: Gesture,
+  on.undo,
+) {
   var pressed: Place? = none
 
   // The answer ends the studying. So may another tab's moves, if they leave the slot shut again.
@@ -46,10 +53,12 @@ pub view RoundScreen(round: Round, level: Level, on.move: Move) {
   <div class="round">
     <ShopWindow
       round={round}
-      aim={round.answer else @aim}
+      aim={round.answer else aim}
       studied={@studied}
+      can_undo={can_undo}
       on.buy={on.move(:buy(value))}
       on.study={@pressed = if @studied == value { none } else { value }}
+      on.undo={on.undo()}
     />
     <section class="paper" class.aiming={not round.is_over()}>
       if round.answer is some(answer) {
@@ -58,9 +67,10 @@ pub view RoundScreen(round: Round, level: Level, on.move: Move) {
         <Aiming
           round={round}
           level={level}
-          aim={edit @aim}
+          aim={aim}
           studied={@studied}
           on.move={play(value)}
+          on.steer={on.steer(value)}
         />
       }
     </section>

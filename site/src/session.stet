@@ -5,6 +5,7 @@ import storage
 import time
 import ./dealer { GameNumber }
 import ./diary { Diary }
+import ./draft { Draft, Gesture }
 import ./game { Move }
 
 pub var todays_number = dealer.number_for(today())
@@ -21,6 +22,17 @@ live moves = @saved.value.moves_of(@number)
 
 pub live number: GameNumber = number_in_address() else @first_days_number
 pub live game = game.replay(@number, @moves)
+
+var draft = Draft()
+
+pub live aim = @draft.aim()
+pub live can_undo = @draft.can_undo()
+
+task start_each_window_afresh {
+  restart on @number, @game.current
+
+  @draft = Draft()
+}
 
 // One sleep until midnight would be late if the device slept too, or its clock were changed.
 task follow_the_date {
@@ -45,6 +57,10 @@ pub fn play(move: Move) {
   (game_number, seen) = (@number, @moves.size)
   @saved.change(it => it.record(game_number, move, seen))
 }
+
+pub fn steer(gesture: Gesture) { @draft.steer(gesture) }
+
+pub fn undo() { @draft.undo() }
 
 // Goes to a game that hasn't been started here, if it can find one.
 pub fn start_another() {

@@ -44,5 +44,9 @@
 .sill { display: flex; justify-content: space-between; gap: 0.5rem; margin-top: var(--frame) }
 .sill button { border: 1px solid #a56f43; background: #3a2011; color: var(--cloth); box-shadow: none }
 .sill button + button { flex-shrink: 1; white-space: normal }
-.sill button:hover { background: #24130a }
+.sill button:enabled:hover { background: #24130a }
 .sill button:focus-visible { outline: 2px solid var(--brass) }
+
+/* Undo stays put when Pause becomes Play, and two quick taps on it don't zoom the page. */
+.pause:has(+ .undo) { min-width: 6.5em }
+.undo { margin-right: auto; touch-action: manipulation }

@@ -14,7 +14,7 @@ import ./wording
 // When the board is up, this much of it still shows.
 const board_lip = 16
 
-pub view ShopWindow(round: Round, aim: Arrow, studied: Place?, on.buy: Place, on.study: Place) {
+pub view ShopWindow(round: Round, aim: Arrow, studied: Place?, can_undo: Bool, on.buy: Place, on.study: Place, on.undo) {
   var stage = Stage(round.puzzle.motion)
   var drift = Point {}
   var is_paused = false
@@ -84,12 +84,16 @@ pub view ShopWindow(round: Round, aim: Arrow, studied: Place?, on.buy: Place, on
       }
     </div>
     <div class="sill">
-      <button class="small" on.click={@is_paused = not @is_paused}>
+      <button class="small pause" on.click={@is_paused = not @is_paused}>
         if @is_paused { <Icon name={icons.play}/>"Play" } else { <Icon name={icons.pause}/>"Pause" }
       </button>
       if round.is_over() {
         <button class="small" on.click={@is_lowered_again = not @is_lowered_again}>
           if @is_lowered_again { "Raise the board" } else { "Lower the board and look again" }
+        </button>
+      } else {
+        <button class="small undo" disabled={not can_undo} on.click={on.undo()}>
+          <Icon name={icons.undo_2}/>"Undo"
         </button>
       }
     </div>

@@ -1,0 +1,98 @@
+// Game 7's first sheet slides at (32, -36), and its window opens with C, B and F.
+import test_tabs { BrowserTab, css, wait }
+import ./page_helpers { buy, drag_arrow, open_game, study, text_of }
+
+with test_tabs
+
+const dial = css("#dial")
+
+fn reading(tab: BrowserTab) -> Text { text_of(tab, ".reading").replace("Your arrow: ", "") }
+
+// Presses Undo, and reads the arrow.
+fn undo(tab: BrowserTab) -> Text {
+  tab.click("Undo")
+  reading(tab)
+}
+
+test "each drag is one step, however it wanders, and undoing the first leaves no arrow" {
+  tab = open_game(number: 7)
+  expect tab.is_disabled("Undo")
+  tab.point_at(dial, 0.0, 0.0)
+  tab.pointer_down()
+  for (x, y) in [(-60.0, 10.0), (70.0, 30.0), (20.0, -40.0)] { tab.point_at(dial, x, y) }
+  tab.pointer_up()
+  drag_arrow(tab, 50, 0)
+
+  expect undo(tab) == "45 mm/s at 27°" and tab.count(css(".lights")) == 1
+  expect undo(tab) == "No arrow yet" and tab.count(css(".lights")) == 0
+  expect tab.is_disabled("Undo") and tab.is_disabled("Lift the board")
+  expect tab.stored(:unsent, "diary") is none
+}
+
+test "a double click undoes two steps, and leaves the studying and the pause as they are" {
+  tab = open_game(number: 7)
+  for (x, y) in [(20, -40), (0, -30), (50, 0)] { drag_arrow(tab, x, y) }
+  study(tab, "C")
+  expect text_of(tab, ".studying") == "Slot C at 25 mm/s"
+  tab.click("Pause")
+  tab.double_click("Undo")
+  expect text_of(tab, ".studying") == "Slot C at 45 mm/s" and tab.is_visible("Play")
+}
+
+test "a stray tap is a step, an interrupted touch isn't, and two quick taps undo two" {
+  tab = open_game(number: 7)
+  drag_arrow(tab, 20, -40)
+  for x in [50.0, -50.0] {
+    tab.finger_down(dial, x, 0.0)
+    tab.finger_up()
+  }
+
+  tab.finger_down(dial, 0.0, 60.0)
+  tab.cancel_touch()
+  for _ in 0..2 { tab.tap("Undo") }
+  expect reading(tab) == "45 mm/s at 27°"
+}
+
+test "an undo while a thumb is on the dial takes that drag back for good" {
+  tab = open_game(number: 7)
+  drag_arrow(tab, 20, -40)
+  tab.finger_down(dial, 50.0, 0.0)
+  tab.press_in("Undo", "enter")
+  tab.finger_move(dial, 0.0, 60.0)
+  tab.finger_up()
+  expect reading(tab) == "45 mm/s at 27°" and undo(tab) == "No arrow yet"
+}
+
+test "studying, pausing and buying don't end a run of keys, and no slot is refunded" {
+  tab = open_game(number: 7)
+  tab.press_in(dial, "right")
+  study(tab, "C")
+  tab.click("Pause")
+  buy(tab, "A")
+  tab.press_in(dial, "up")
+  expect undo(tab) == "No arrow yet" and tab.is_disabled("Undo")
+  expect text_of(tab, ".score, .slot.open") == "Score −1 | A | B | C | F"
+}
+
+test "there's no Undo after the answer, and nothing to undo in the next window" {
+  tab = open_game(number: 7)
+  drag_arrow(tab, 30, -40)
+  expect tab.is_visible("Undo")
+  tab.click("Lift the board")
+  expect text_of(tab, ".score") == "Score 10" and not tab.is_visible("Undo")
+  wait(1.5s)
+
+  // The last window's arrow mustn't show even for a frame.
+  always(() => tab.count(css("#dial .arrow")) == 0, () => tab.click("Next window"))
+  expect tab.is_disabled("Undo")
+}
+
+test "there's nothing to undo in another game, or on coming back from it" {
+  tab = open_game(number: 7)
+  tab.press_in(dial, "up")
+  tab.click("Play today's game")
+  expect tab.is_disabled("Undo")
+  tab.press_in(dial, "up")
+  tab.back()
+  expect tab.is_disabled("Undo")
+}
