@@ -25,7 +25,7 @@ view Page() {
           level={Level.all[session.game.current]}
           aim={session.aim}
           can_undo={session.can_undo}
-          on.move={session.play(value)}
+          on.move={session.make_move(value)}
           on.steer={session.steer(value)}
           on.undo={session.undo()}
         />

@@ -1,5 +1,8 @@
 // The arrow that hasn't been submitted yet, and the steps that Undo can take back.
 import ./arrow { Arrow }
+import ./game { Move }
+import ./round { Round }
+import ./sheet { Place }
 import ./vector { Vector }
 
 // What the player can do to the arrow. A tap is a grab and a release.
@@ -11,8 +14,8 @@ pub type Gesture =
   | nudge(right: i8, down: i8)
   | jump(tip: Arrow)
 
-// A step keeps what was there before it.
-pub type Step = arrow(before: Arrow)
+// A step keeps what was there before it. For a line, that's the arrow that chalked it.
+pub type Step = arrow(before: Arrow) | line(place: Place, before: Arrow?)
 
 // A drag changes only `dragged` until it's let go, so one that's abandoned leaves no trace.
 // `is_in_run` says that the latest step is a run of keys, which the next key would go on with.
@@ -43,11 +46,32 @@ pub fn Draft.steer(edit self, gesture: Gesture) {
   }
 }
 
-// A drag that's under way ends first, so that it's the step that is taken back.
-pub fn Draft.undo(edit self) {
+// Call this just before the move is played in the round.
+pub fn Draft.note(edit self, round: Round, move: Move) {
+  (place, speed): (Place, Int?) = match move {
+    :chalk(place, arrow) => (place, round.puzzle.slots[place].stripe_speed(arrow))
+    :rub_out(place) => (place, none)
+    :buy(_) | :answer(_) | :go_on => return
+  }
+
+  if not round.can_chalk(place) or round.chalked[place] == speed { return }
+  @steps.push(:line(place, round.chalked_with[place]))
+  @is_in_run = false
+}
+
+// No move is ever taken back, so for a line this returns a new one, which the caller has to play.
+// A drag that's under way ends first, so that it's the step that is undone.
+pub fn Draft.undo(edit self) -> Move? {
   @release()
   @is_in_run = false
-  if @steps.pop() is some(:arrow(before)) { @resting = before }
+  match try @steps.pop() {
+    :arrow(before) => {
+      @resting = before
+      none
+    }
+    :line(place, some(before)) => Move.chalk(place, before)
+    :line(place, none) => Move.rub_out(place)
+  }
 }
 
 pub fn Draft.forget_steps(edit self) {
@@ -68,7 +92,7 @@ fn Draft.step_to(edit self, tip: Arrow) {
 
 // Each key takes the run so far back, and makes one step of the whole.
 fn Draft.run_to(edit self, tip: Arrow) {
-  if @is_in_run { @undo() }
+  if @is_in_run { _ = @undo() }
   start = @resting
   @step_to(tip)
   @is_in_run = tip != start

@@ -10,11 +10,13 @@ pub const best_aim = 10
 // The arrow loses a point for each full step of this many millimetres a second that it's out by.
 pub const miss_per_point = 5
 
-// `chalked` has the speed of each place's line, if it has one. `used_chalk` outlasts a rubbing out.
+// `chalked` has the speed of each place's line, if it has one, and `chalked_with` has the arrow
+// that gave it that speed. `used_chalk` outlasts a rubbing out.
 pub type Round {
   pub readonly puzzle: Puzzle,
   pub readonly bought: List<Place> = [],
   pub readonly chalked: List<Int?> = List.filled(place_count, none),
+  pub readonly chalked_with: List<Arrow?> = List.filled(place_count, none),
   pub readonly used_chalk: Bool = false,
   pub readonly answer: Arrow? = none,
 }
@@ -61,11 +63,14 @@ pub fn Round.can_chalk(self, place: Place) -> Bool { not @is_over() and @is_open
 pub fn Round.chalk(edit self, place: Place, arrow: Arrow) {
   if not @can_chalk(place) { return }
   @chalked[place] = @puzzle.slots[place].stripe_speed(arrow)
+  @chalked_with[place] = arrow
   @used_chalk = true
 }
 
 pub fn Round.rub_out(edit self, place: Place) {
-  if not @is_over() { @chalked[place] = none }
+  if @is_over() { return }
+  @chalked[place] = none
+  @chalked_with[place] = none
 }
 
 // In the order of their letters.

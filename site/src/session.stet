@@ -58,9 +58,17 @@ pub fn play(move: Move) {
   @saved.change(it => it.record(game_number, move, seen))
 }
 
+// Plays a move of the player's own, which is a step if it changes a line.
+pub fn make_move(move: Move) {
+  if @game.rounds.get(@game.current) is some(round) { @draft.note(round, move) }
+  play(move)
+}
+
 pub fn steer(gesture: Gesture) { @draft.steer(gesture) }
 
-pub fn undo() { @draft.undo() }
+pub fn undo() {
+  if @draft.undo() is some(move) { play(move) }
+}
 
 // Goes to a game that hasn't been started here, if it can find one.
 pub fn start_another() {

@@ -1,6 +1,8 @@
 // Game 7's first sheet slides at (32, -36), and its window opens with C, B and F.
 import test_tabs { BrowserTab, css, wait }
-import ./page_helpers { buy, drag_arrow, open_game, study, text_of }
+import ./page_helpers {
+  answer, arrow_tip, buy, chalk, chalk_lines, drag_arrow, open_game, rub_out, study, text_of,
+}
 
 with test_tabs
 
@@ -95,4 +97,76 @@ test "there's nothing to undo in another game, or on coming back from it" {
   tab.press_in(dial, "up")
   tab.back()
   expect tab.is_disabled("Undo")
+}
+
+const b_at_47 = "B 47 toward 70"
+const c_at_45 = "C 45 toward 30"
+
+// The drag and the chalking are a step each.
+fn drag_and_chalk(tab: BrowserTab, letter: Str, x: Int, y: Int) {
+  study(tab, letter)
+  drag_arrow(tab, x, y)
+  tab.click("Chalk it")
+}
+
+fn open_with_two_lines() -> BrowserTab {
+  tab = open_game(number: 7)
+  drag_and_chalk(tab, "C", 20, -40)
+  drag_and_chalk(tab, "B", 50, 0)
+  tab
+}
+
+test "aiming twice is one step, and the lines and the arrows are undone in turn" {
+  tab = open_with_two_lines()
+  for _ in 0..2 { tab.click("Aim at my chalk") }
+  expect reading(tab) == "49 mm/s at 52°"
+  expect undo(tab) == "50 mm/s at 90°" and chalk_lines(tab) == [b_at_47, c_at_45]
+  expect undo(tab) == "50 mm/s at 90°" and chalk_lines(tab) == [c_at_45]
+  expect tab.is_disabled("Aim at my chalk")
+  expect undo(tab) == "45 mm/s at 27°" and chalk_lines(tab) == [c_at_45]
+}
+
+test "a line that was replaced or rubbed out comes back, and is still there after a reload" {
+  tab = open_with_two_lines()
+  drag_and_chalk(tab, "B", 40, 0)
+  expect chalk_lines(tab) == ["B 38 toward 70", c_at_45]
+  expect undo(tab) == "40 mm/s at 90°" and chalk_lines(tab) == [b_at_47, c_at_45]
+  tab.reload()
+  expect chalk_lines(tab) == [b_at_47, c_at_45] and tab.is_disabled("Undo")
+
+  rub_out(tab, "C")
+  expect chalk_lines(tab) == [b_at_47]
+  expect undo(tab) == "No arrow yet" and chalk_lines(tab) == [b_at_47, c_at_45]
+  tab.reload()
+  expect chalk_lines(tab) == [b_at_47, c_at_45] and text_of(tab, ".score") == "Score 0"
+  tab.click("Aim at my chalk")
+  expect arrow_tip(tab, "#dial .arrow") == (39.0, -30.0)
+}
+
+test "chalking the same speed again isn't a step, even with another arrow" {
+  tab = open_with_two_lines()
+  drag_and_chalk(tab, "C", 90, 0)
+  expect undo(tab) == "50 mm/s at 90°" and chalk_lines(tab) == [b_at_47, c_at_45]
+}
+
+test "undoing a line leaves the studying, the focus and a slot bought since, and the † stays" {
+  (letter, caption) = each(("C", "Slot C at 45 mm/s"), ("B", "Slot B at 32 mm/s"))
+  tab = open_game(number: 7)
+  chalk(tab, "C", 20, -40)
+  buy(tab, "A")
+  study(tab, letter)
+  tab.click("Undo")
+  expect text_of(tab, ".studying") == caption and tab.is_focused("Undo")
+  expect chalk_lines(tab).is_empty() and text_of(tab, ".score") == "Score −1"
+  tab.reload()
+  expect chalk_lines(tab).is_empty() and text_of(tab, ".score") == "Score −1"
+
+  tab.set_frame_rate(2)
+  for _ in 0..5 {
+    answer(tab, 5, 0)
+    tab.click(css("footer button"))
+  }
+
+  expect tab.texts(css("tbody tr > :last-child")).map(points => points.ends_with("†"))
+    == [true, false, false, false, false]
 }
