@@ -25,6 +25,9 @@ pub live game = game.replay(@number, @moves)
 
 var draft = Draft()
 
+// The moves that the draft has allowed for. If those that are saved differ, another tab made them.
+var known_moves: List<Move> = []
+
 pub live aim = @draft.aim()
 pub live can_undo = @draft.can_undo()
 
@@ -32,6 +35,12 @@ task start_each_window_afresh {
   restart on @number, @game.current
 
   @draft = Draft()
+}
+
+task heed_other_tabs {
+  restart on @moves
+
+  forget_steps_if_overtaken()
 }
 
 // One sleep until midnight would be late if the device slept too, or its clock were changed.
@@ -54,8 +63,21 @@ fn today() -> time.Date { locale.local_date(Clock.now()) else time.date(Clock.no
 fn number_in_address() -> GameNumber? { GameNumber.of(try (try router.query("game")).to_int()) }
 
 pub fn play(move: Move) {
-  (game_number, seen) = (@number, @moves.size)
-  @saved.change(it => it.record(game_number, move, seen))
+  (game_number, seen) = (@number, @moves)
+  was_up_to_date = @saved.change(it => {
+    before = it.moves_of(game_number)
+    it.record(game_number, move, seen.size)
+    before == seen
+  })
+
+  if was_up_to_date { @known_moves.push(move) }
+}
+
+// Undoing a line could otherwise wipe out one that another tab has chalked since.
+fn forget_steps_if_overtaken() {
+  if @moves == @known_moves { return }
+  @draft.forget_steps()
+  @known_moves = @moves
 }
 
 // Plays a move of the player's own, which is a step if it changes a line.
@@ -67,6 +89,9 @@ pub fn make_move(move: Move) {
 pub fn steer(gesture: Gesture) { @draft.steer(gesture) }
 
 pub fn undo() {
+  // A tab that was frozen may not have heard of another's moves.
+  @saved.read_again()
+  forget_steps_if_overtaken()
   if @draft.undo() is some(move) { play(move) }
 }
 

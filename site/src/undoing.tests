@@ -1,7 +1,8 @@
 // Game 7's first sheet slides at (32, -36), and its window opens with C, B and F.
-import test_tabs { BrowserTab, css, wait }
+import test_tabs { BrowserTab, css, open_blank_tab, wait }
 import ./page_helpers {
-  answer, arrow_tip, buy, chalk, chalk_lines, drag_arrow, open_game, rub_out, study, text_of,
+  answer, arrow_tip, buy, chalk, chalk_lines, chalk_two_lines, drag_arrow, open_game, rub_out,
+  study, text_of,
 }
 
 with test_tabs
@@ -169,4 +170,84 @@ test "undoing a line leaves the studying, the focus and a slot bought since, and
 
   expect tab.texts(css("tbody tr > :last-child")).map(points => points.ends_with("†"))
     == [true, false, false, false, false]
+}
+
+test "another tab's chalk leaves nothing to undo, but later steps can be undone" {
+  tab = open_with_two_lines()
+  other = open_game(number: 7)
+  drag_and_chalk(other, "F", 0, -30)
+  three_lines: List<Text> = [b_at_47, c_at_45, "F 28 toward 340"]
+  expect chalk_lines(tab) == three_lines and tab.is_disabled("Undo")
+
+  drag_arrow(tab, -30, 40)
+  expect undo(tab) == "50 mm/s at 90°" and chalk_lines(tab) == three_lines
+  expect tab.is_disabled("Undo") and other.is_enabled("Undo")
+}
+
+test "another tab's purchase or undo is a move too, but its arrow and its other games aren't" {
+  (tab, other) = (open_game(number: 7), open_game(number: 1))
+  chalk(tab, "C", 20, -40)
+  buy(other, "A")
+  other.visit("/?game=7")
+  other.press_in(dial, "up")
+  other.click("Undo")
+  expect tab.is_enabled("Undo")
+
+  other.press_in(dial, "up")
+  tab.click("Undo")
+  expect chalk_lines(other).is_empty() and other.is_disabled("Undo") and tab.is_enabled("Undo")
+  buy(other, "A")
+  expect tab.is_disabled("Undo") and reading(tab) == "45 mm/s at 27°"
+}
+
+// Saves these moves for game 7, while the tab is frozen and hears nothing.
+fn save_unheard(tab: BrowserTab, moves: [Str]) {
+  tab.store(:unsent, "diary", "\{\"games\":[[7,[{moves.join(",")}]]]\}", is_heard: false)
+}
+
+const chalk_c = `{"chalk":[2,{"x":20,"y":-40}]}`
+const chalk_c_again = `{"chalk":[2,{"x":0,"y":-30}]}`
+
+test "in a tab that has fallen behind, Undo only catches up, and a reload shows the same" {
+  // In the second, the site's data was cleared, and there are as many moves as the tab has seen.
+  (moves, score): (List<Str>, Str) =
+    each(([chalk_c, chalk_c_again, `{"buy":0}`], "Score −1"), ([chalk_c_again], "Score 0"))
+  ends_with_arrow = each(false, true)
+  tab = open_game(number: 7)
+  chalk(tab, "C", 20, -40)
+  if ends_with_arrow { tab.press_in(dial, "right") }
+  arrow = reading(tab)
+
+  save_unheard(tab, moves)
+  expect undo(tab) == arrow and tab.is_disabled("Undo")
+  for _ in 0..2 {
+    expect chalk_lines(tab) == ["C 26 toward 30"] and text_of(tab, ".score") == score
+    tab.reload()
+  }
+}
+
+test "a move that's dropped isn't a step, even if another tab had made the very same one" {
+  tab = open_game(number: 7)
+  save_unheard(tab, [chalk_c])
+  chalk(tab, "C", 20, -40)
+  expect chalk_lines(tab) == [c_at_45] and tab.is_disabled("Undo")
+}
+
+test "steps can be undone when nothing can be saved" {
+  tab = open_game(number: 7)
+  tab.set_storage_full(true)
+  buy(tab, "A")
+  chalk_two_lines(tab)
+  expect undo(tab) == "50 mm/s at 90°" and chalk_lines(tab) == [c_at_45]
+  expect undo(tab) == "45 mm/s at 27°" and text_of(tab, ".score") == "Score −1"
+}
+
+test "a line from a game that an older version saved can be put back" {
+  tab = open_blank_tab()
+  tab.store(:local, "diary", `{"games":[[7,[{"chalk":[2,{"x":20,"y":-40}]}]]]}`)
+  tab.visit("/?game=7")
+  rub_out(tab, "C")
+  tab.click("Undo")
+  expect tab.stored(:unsent, "diary")
+    == "\{\"games\":[[7,[{chalk_c},\{\"rub_out\":2\},{chalk_c}]]]\}"
 }
