@@ -1,5 +1,6 @@
 import icons { Icon }
 import site
+import widgets/shortcuts
 import widgets/toasts
 import ./bill_view { Bill }
 import ./help_view { Help }
@@ -14,9 +15,22 @@ const config = site.Config { base: "./" }
 // Nothing but a move changes what's saved.
 claim never uses Storage.set except [session.play]
 
+type Shortcut = undo
+
+const commands = [shortcuts.Command { id: Shortcut.undo, label: "Undo", keys: "mod+z" }]
+
 view Page() {
-  <div id="top" class="shop light">
-    <Sign/>
+  var shows_help = false
+  var listener = shortcuts.Listener()
+
+  // There's no redo, so a key that's held down is only one press.
+  fn hear(key: KeyEvent) {
+    if @shows_help { return }
+    if @listener.press(key, commands) is some(:undo) and not key.repeat { session.undo() }
+  }
+
+  <div id="top" class="shop light" on.keydown={hear(event)}>
+    <Sign shows_help={edit @shows_help}/>
     <main>
       if session.game.rounds.get(session.game.current) is some(round) {
         <RoundScreen
@@ -37,9 +51,7 @@ view Page() {
   </div>
 }
 
-view Sign() {
-  var shows_help = false
-
+view Sign(edit shows_help: Bool) {
   <header class="sign">
     <div class="pole" aria-hidden="true"></div>
     <h1>"Behind the Barber’s Window"</h1>

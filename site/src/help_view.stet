@@ -34,6 +34,12 @@ pub view Help(on.close) {
       "Nothing says whether your lines are right until the board lifts, when the diagram compares "
       "them with the truth. Chalk is free, but a window that you used it in gets a † on your bill."
     </p>
+    <h3>"If your thumb slips"</h3>
+    <p>
+      "Until the board lifts, “Undo” takes back your latest change to the arrow or the chalk, and "
+      "pressing it again goes further back. Ctrl+Z or ⌘Z does the same. There’s no redo, and a "
+      "slot that you’ve paid for stays open."
+    </p>
     <h3>"Scoring"</h3>
     <p>
       "An arrow earns {best_aim} points, less one for each full {miss_per_point} mm/s that it’s "

@@ -37,6 +37,12 @@ test "the help and the steps teach studying and chalk" {
   }
 }
 
+test "the help mentions Undo and its keys" {
+  tab = open_game()
+  tab.click("How it works")
+  for words in ["“Undo”", "Ctrl+Z", "⌘Z"] { expect tab.has_text(css("dialog"), words) }
+}
+
 test "reading the help keeps the arrow that's half drawn" {
   tab = open_game()
   tab.press_in(css("#dial"), "right")

@@ -29,7 +29,7 @@ var draft = Draft()
 var known_moves: List<Move> = []
 
 pub live aim = @draft.aim()
-pub live can_undo = @draft.can_undo()
+pub live can_undo = @draft.can_undo() and @game.rounds.get(@game.current)?.is_over() == false
 
 task start_each_window_afresh {
   restart on @number, @game.current
@@ -92,7 +92,7 @@ pub fn undo() {
   // A tab that was frozen may not have heard of another's moves.
   @saved.read_again()
   forget_steps_if_overtaken()
-  if @draft.undo() is some(move) { play(move) }
+  if @can_undo and @draft.undo() is some(move) { play(move) }
 }
 
 // Goes to a game that hasn't been started here, if it can find one.

@@ -251,3 +251,69 @@ test "a line from a game that an older version saved can be put back" {
   expect tab.stored(:unsent, "diary")
     == "\{\"games\":[[7,[{chalk_c},\{\"rub_out\":2\},{chalk_c}]]]\}"
 }
+
+test "Ctrl+Z or ⌘Z undoes a run of keys and then a drag, but not while the help is open" {
+  tab = open_game(number: 7)
+  drag_arrow(tab, 20, -40)
+  for key in ["right", "right", "right", "up"] { tab.press(key) }
+  expect reading(tab) == "57 mm/s at 38°"
+  tab.click("How it works")
+  tab.press("ctrl+z")
+  tab.click("Back to the window")
+  expect reading(tab) == "57 mm/s at 38°"
+
+  tab.press_in("Pause", "ctrl+z")
+  expect reading(tab) == "45 mm/s at 27°"
+  tab.press("meta+z")
+  expect reading(tab) == "No arrow yet"
+}
+
+test "Ctrl+Z works wherever the focus is" {
+  tab = open_game(number: 7)
+  for target in [
+    dial,
+    css("h2"),
+    css(".glass"),
+    "How it works",
+    "Play today's game",
+    "Study slot C",
+    "Undo",
+    "Lift the board",
+  ] {
+    tab.press_in(dial, "up")
+    tab.press_in(target, "ctrl+z")
+    expect (target, reading(tab)) == (target, "No arrow yet")
+  }
+
+  tab.press_in(dial, "up")
+  tab.click(css("h1"))
+  tab.press("ctrl+z")
+  expect reading(tab) == "No arrow yet"
+}
+
+test "Ctrl+Z goes on working after it has disabled the button that had the focus" {
+  tab = open_with_two_lines()
+  tab.click("Aim at my chalk")
+  for _ in 0..5 { tab.press("ctrl+z") }
+  expect reading(tab) == "No arrow yet" and chalk_lines(tab).is_empty()
+}
+
+test "Z alone and the keys for redo do nothing, and holding Ctrl+Z is one press" {
+  tab = open_game(number: 7)
+  chalk_two_lines(tab)
+  for key in ["z", "ctrl+shift+z", "meta+shift+z", "ctrl+y"] { tab.press(key) }
+  expect chalk_lines(tab) == [b_at_47, c_at_45]
+
+  for key in ["ctrl", "z"] { tab.key_down(key) }
+  for _ in 0..3 { tab.key_repeat("z") }
+  expect chalk_lines(tab) == [c_at_45] and reading(tab) == "50 mm/s at 90°"
+}
+
+test "after the answer, Ctrl+Z changes nothing and saves nothing" {
+  tab = open_game(number: 7)
+  chalk_two_lines(tab)
+  tab.click("Lift the board")
+  saved = tab.stored(:unsent, "diary")
+  for _ in 0..4 { tab.press("ctrl+z") }
+  expect tab.stored(:unsent, "diary") == saved
+}
