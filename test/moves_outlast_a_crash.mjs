@@ -30,9 +30,15 @@ async function rubOut(tab) {
   await tab.call("click", "Rub out")
 }
 
+async function rubOutAndUndo(tab) {
+  await rubOut(tab)
+  await tab.call("click", "Undo")
+}
+
 const moves = [
   [tab => tab.call("click", "Open slot E for 1 point"), "Score −1 | B | C | E | F | A quick trim"],
   [chalk, "Score −1 | B | C | E | F | A quick trim | C"],
+  [rubOutAndUndo, "Score −1 | B | C | E | F | A quick trim | C"],
   [rubOut, "Score −1 | B | C | E | F | A quick trim"],
   [answer, "Score 9 | B | C | E | F | Razor sharp! 4 mm/s out."],
   [tab => tab.call("click", "Next window"), "Score 9 | E | H | Short back and sides"],
@@ -52,4 +58,4 @@ const sitting = at => async tab => {
 }
 
 test("a crash doesn't refund a slot, undo chalk, take back an answer or go back a window", () =>
-  withSittings({}, [0, 1, 2, 3, 4, 5].map(sitting)))
+  withSittings({}, [0, 1, 2, 3, 4, 5, 6].map(sitting)))

@@ -27,7 +27,7 @@ async function faultsOf(tab, { inSight, leastWidths }) {
 }
 
 const aiming = {
-  inSight: [".glass", "#dial", "#dial text", ".score", ".studying", ".tools button", ".paper .primary", ".today"],
+  inSight: [".glass", "#dial", "#dial text", ".score", ".studying", ".tools button", ".undo", ".paper .primary", ".today"],
   leastWidths: { ".glass": 200, ".disc": 140 },
 }
 

@@ -1,6 +1,6 @@
-import test_tabs { BrowserTab, css, wait }
+import test_tabs { BrowserTab, css, open_blank_tab, wait }
 import ./page_helpers {
-  answer, buy, open_game, save_game_7, set_arrow, small_screens, study, text_of,
+  answer, buy, chalk_two_lines, open_game, save_game_7, set_arrow, small_screens, study, text_of,
 }
 import ./sheet
 
@@ -91,6 +91,38 @@ test "on a small screen, the studied speed and the buttons for chalk are in sigh
     expect not tab.overflows_horizontally(css("html, .studying, .tools"))
     expect tab.bounding_box(css(".glass")).width >= 200.0
     expect tab.bounding_box(css(".disc")).width >= 140.0
+  }
+}
+
+test "on a small screen, Undo is beside Pause, and in sight with all the rest" {
+  set_time_limit(120s)
+
+  tab = open_blank_tab()
+  if each(false, true) { tab.add_touch_screen() }
+  tab.visit("/?game=7")
+  tab.set_frame_rate(2)
+  chalk_two_lines(tab)
+  study(tab, "C")
+
+  for (width, height) in small_screens {
+    tab.resize(width, height)
+    tab.scroll_by(css("#dial"), 0.0, -5000.0)
+    for target in [
+      "Undo", css(".glass"), css("#dial"), css(".score"), css(".studying"), "Chalk it", "Rub out",
+      "Aim at my chalk", "Lift the board",
+    ] {
+      expect (width, target, is_in_sight(tab, target, height)) == (width, target, true)
+    }
+
+    expect not tab.overflows_horizontally(css("html, .sill"))
+    expect tab.bounding_box(css(".glass")).width >= 200.0
+    expect tab.bounding_box(css(".disc")).width >= 140.0
+
+    (pause, undo) = (tab.bounding_box("Pause"), tab.bounding_box("Undo"))
+    expect undo.y == pause.y and 0.0 < undo.x - pause.x - pause.width < 10.0
+    tab.click("Pause")
+    expect tab.bounding_box("Undo") == undo
+    tab.click("Play")
   }
 }
 
