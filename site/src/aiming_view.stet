@@ -12,7 +12,14 @@ import ./sheet { Place, letter }
 import ./vector { Vector }
 import ./wording
 
-pub view Aiming(round: Round, level: Level, aim: Arrow, studied: Place?, on.move: Move, on.steer: Gesture) {
+pub view Aiming(
+  round: Round,
+  level: Level,
+  aim: Arrow,
+  studied: Place?,
+  on.move: Move,
+  on.steer: Gesture,
+) {
   live has_arrow = aim != Vector {}
   live lines = round.chalk_lines()
   live can_rub_out = studied is some(place) and round.chalked[place] is not none

@@ -20,11 +20,12 @@ pub type Step = arrow(before: Arrow) | line(place: Place, before: Arrow?)
 // A drag changes only `dragged` until it's let go, so one that's abandoned leaves no trace.
 // `is_in_run` says that the latest step is a run of keys, which the next key would go on with.
 pub type Draft {
-  resting: Arrow = Vector {},
-  dragged: Arrow? = none,
-  steps: List<Step> = [],
-  is_in_run: Bool = false,
+  pub readonly resting: Arrow = Vector {},
+  pub readonly dragged: Arrow? = none,
+  pub readonly steps: List<Step> = [],
+  pub readonly is_in_run: Bool = false,
 }
+  claim if @is_in_run { @steps.last() is some(:arrow(start)) and start != @resting }
 
 pub fn Draft.new() -> Draft { Draft {} }
 
@@ -48,6 +49,13 @@ pub fn Draft.steer(edit self, gesture: Gesture) {
 
 // Call this just before the move is played in the round.
 pub fn Draft.note(edit self, round: Round, move: Move) {
+  claim @resting == old @resting and @dragged == old @dragged
+  claim if changed_line(round, move) is some(changed) {
+    @steps == old @steps + [:line(changed, round.chalked_with[changed])] and not @is_in_run
+  } else {
+    identical(self, old self)
+  }
+
   (place, speed): (Place, Int?) = match move {
     :chalk(place, arrow) => (place, round.puzzle.slots[place].stripe_speed(arrow))
     :rub_out(place) => (place, none)
@@ -62,6 +70,11 @@ pub fn Draft.note(edit self, round: Round, move: Move) {
 // No move is ever taken back, so for a line this returns a new one, which the caller has to play.
 // A drag that's under way ends first, so that it's the step that is undone.
 pub fn Draft.undo(edit self) -> Move? {
+  // An undo never buys or answers, and one that changes a line leaves the arrow alone.
+  claim if result is some(move) { move is :chalk(_, _) | :rub_out(_) and @aim() == old @aim() }
+  claim @dragged is none and not @is_in_run
+  claim if not old @can_undo() { result is none and @aim() == old @aim() and not @can_undo() }
+
   @release()
   @is_in_run = false
   match try @steps.pop() {
@@ -96,4 +109,17 @@ fn Draft.run_to(edit self, tip: Arrow) {
   start = @resting
   @step_to(tip)
   @is_in_run = tip != start
+}
+
+// The slot whose line a move would change, if there is one.
+pub spec fn changed_line(round: Round, move: Move) -> Place? {
+  if round.is_over() { return none }
+  match move {
+    :chalk(place, arrow) if round.is_open(place) => {
+      is_same = round.chalked[place] == round.puzzle.slots[place].stripe_speed(arrow)
+      if is_same { none } else { place }
+    }
+    :rub_out(place) if round.chalked[place] is not none => place
+    else => none
+  }
 }

@@ -30,6 +30,14 @@ pub type Round {
   claim every place: Place {
     @chalked[place] is none or (@used_chalk and (@puzzle.opening.has(place) or @bought.has(place)))
   }
+  // Chalking a slot with the arrow that's kept for it would give it the same line again.
+  claim @chalked_with.size == place_count
+  claim every place: Place {
+    match @chalked_with[place] {
+      some(arrow) => @chalked[place] == @puzzle.slots[place].stripe_speed(arrow)
+      none => @chalked[place] is none
+    }
+  }
 
 pub fn Round.new(take puzzle: Puzzle) -> Round { Round { puzzle } }
 

@@ -14,7 +14,15 @@ import ./wording
 // When the board is up, this much of it still shows.
 const board_lip = 16
 
-pub view ShopWindow(round: Round, aim: Arrow, studied: Place?, can_undo: Bool, on.buy: Place, on.study: Place, on.undo) {
+pub view ShopWindow(
+  round: Round,
+  aim: Arrow,
+  studied: Place?,
+  can_undo: Bool,
+  on.buy: Place,
+  on.study: Place,
+  on.undo,
+) {
   var stage = Stage(round.puzzle.motion)
   var drift = Point {}
   var is_paused = false
