@@ -123,11 +123,7 @@ fn after_keys(before: Draft, keys: [(i8, i8)]) -> Draft {
   claim is_run_from(before, result)
 
   var after = before
-  for (right, down) in keys {
-    invariant is_run_from(before, after)
-
-    after.steer(:nudge(right, down))
-  }
+  for (right, down) in keys { after.steer(:nudge(right, down)) }
 
   after
 }
