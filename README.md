@@ -21,9 +21,9 @@ It's written in Stet, whose pages are experimental, and has only been tried in C
 
 ## Limits
 
-- A reload clears an arrow that hasn't been submitted, and ends any studying. The slots that were bought stay open, and the chalk stays.
+- A reload clears an arrow that hasn't been submitted, ends any studying, and leaves nothing to undo. The slots that were bought stay open, and the chalk stays.
 - Two tabs that save within a few milliseconds may lose a move, since the browser has no lock on that storage.
-- If a save fails, the page only gives a notice. The game goes on, but a reload loses the moves that weren't saved.
+- If a save fails, the page only gives a notice. The game goes on, but a reload loses the moves that weren't saved, including any that undid chalk.
 - If what's saved is damaged, the diary of moves starts empty.
 - A version of the page from before chalk can't read a diary that has any, and takes it for damaged. So reload a tab that's still open on that version before playing in it.
 
@@ -90,13 +90,17 @@ The proofs are about the rules' code, and don't rule out a panic. They stop at t
 - Proved: all of that, for every puzzle. It chooses among all the arrows on the dial but the one of no length, which can't be submitted. The speeds that it compares come from the table of sines.
 - Only tested: that the button sets that arrow, and that the page says what it was worth.
 
-**Undoing a step puts the arrow or the line back exactly as it was just before.** Until the answer, each press of "Undo" takes back the latest step in this window, however many there are. So does Ctrl+Z or ⌘Z, unless the help is open. There's no redo.
+**Undoing a step puts the arrow or the line back exactly as it was just before.** Until the answer, each press of "Undo" takes back the latest step in this window, however many there are. So does Ctrl+Z or ⌘Z, unless the help is open, and holding those keys down is one press. There's no redo.
 - A step is a drag or a tap on the dial, "Aim at my chalk", a run of arrow keys with no other step or undo among them, "Chalk it" or "Rub out". One that leaves the arrow or the line as it found it isn't a step.
 - Studying, pausing and buying a slot aren't steps, so they don't end a run of keys, and an undo leaves them as they are. A slot is never refunded, and a window keeps its † even if all of its chalk is undone.
 - Whatever moves the arrow during a drag is part of that drag. An undo during a drag ends it, as if it had been let go first.
-- A new window, a reload, or another tab's move in this game leaves nothing to undo.
+- A new window, a reload, or another tab's move in this game leaves nothing to undo. A drag that's still under way when that move comes is a step of its own, after it.
+- Proved: undoing a drag, a run of keys or "Aim at my chalk" gives the arrow from just before it, and makes no move. Undoing a change to a line gives a move that puts that line back, and changes no other line, nor the arrow or the score. Either leaves the earlier steps as they were, so the same holds for each in turn.
+- Proved: what leaves the arrow or the lines as they were isn't a step, and nor is a drag that's interrupted. An undo never buys a slot or answers.
+- Only tested: that the dial, the buttons and the keys report each step, that an undo's move is played, and that the steps are forgotten when they should be. draft.tests compares random steps and undos with a plain list of all that was in sight before each. test/undo_counts_each_press.mjs presses "Undo" five times in quick succession, by mouse and by finger.
 
-**After an undo, a reload shows the same lines and the same score.** A line is put back by chalking it again or rubbing it out, which is saved as any chalk is.
+**After an undo, a reload shows the same lines and the same score.** A line is put back by chalking it again or rubbing it out, which is saved as any chalk is. So undoing needs no new kind of move. In a tab that has fallen behind, "Undo" only catches up. None of this is proved, beyond what's said of every move above, and it doesn't hold if the save fails.
+- Page tests reload after an undo, including in a tab that has fallen behind, and test/moves_outlast_a_crash.mjs kills the browser after one.
 
 **Until the answer, nothing says whether you're right.** The bars, the lines and "Aim at my chalk" depend only on what you did, and on which way the open slots' stripes lie and advance.
 - Proved: two windows with the same chalk have the same lines and the same aim, so long as their open slots' stripes advance the same ways.
@@ -108,7 +112,7 @@ The proofs are about the rules' code, and don't rule out a panic. They stop at t
 **No reload takes away a game that has a move in it.** Once the game on screen has one, the address gets its number, with no extra step for Back. A game that isn't today's offers the link "Play today's game". A page that's left open over midnight keeps its game, and within a minute stops calling it today's and offers the link. None of this is proved.
 - Page tests reload after midnight, for each way that a game can come by a move, and leave a page open for two midnights.
 
-**The second half of a double click or tap does nothing** to what the first half put under it. The dial takes no press within half a second and 40 pixels of a click on a button, a link or the help's backdrop. None of this is proved.
+**The second half of a double click or tap does nothing** to what the first half put under it. On "Undo", both halves count. The dial takes no press within half a second and 40 pixels of a click on a button, a link or the help's backdrop. None of this is proved.
 - test/second_press_does_nothing.mjs plays a whole game with each such press doubled, by mouse and by finger, on four screens.
 
 **A number always deals the same game.** Saved moves and shared links depend on that.
@@ -117,7 +121,7 @@ The proofs are about the rules' code, and don't rule out a panic. They stop at t
 
 ## The code
 
-It's all in site/src. A file's tests and styles are beside it, studying.tests covers the views that studying joins, and whole_game.tests plays the page from start to finish. The scripts in test/ that drive Chromium are in JavaScript, since a page test can't read the screen's pixels, kill the browser, or send a pointer's events one at a time. They find Chromium by `CHROME_PATH`, or as `chromium` on the PATH.
+It's all in site/src. A file's tests and styles are beside it, studying.tests and undoing.tests cover the views that those two join, and whole_game.tests plays the page from start to finish. The scripts in test/ that drive Chromium are in JavaScript, since a page test can't read the screen's pixels, kill the browser, or send a pointer's events one at a time. They find Chromium by `CHROME_PATH`, or as `chromium` on the PATH.
 
 | Files | What they have |
 |-|-|
@@ -126,8 +130,9 @@ It's all in site/src. A file's tests and styles are beside it, studying.tests co
 | puzzle, level, dealer | What makes a puzzle fair, and dealing one from a game's number |
 | round, game, diary | Buying, chalking, answering, scoring, and what's saved |
 | chalk, true_chalk | The arrow that fits the chalk best, and the proof that true lines earn 10 |
+| draft, exact_undo | The arrow before it's submitted, the steps to undo, and the proofs that undoing is exact |
 | narrowing, blame, bill | What the diagram and the last screen say |
 | session, second_press | The page's state, and dropping the second half of a double click |
 | app, dial_parts, point, wording, and each `_view` | The drawings and their words |
 
-The page uses Stet's look, icons, dialog, toasts and data table. It leaves out two parts that might have fitted. widgets/shortcuts is for a page's commands, and the only keys here belong to the dial while it has the focus. widgets/tabs shows one panel at a time, but the diagram's steps add up in one picture, so they're a list of buttons.
+The page uses Stet's look, icons, dialog, toasts, shortcuts and data table. It leaves out two parts that might have fitted. extra/undo swaps whole copies of one value, with redo and a limit on its steps, but here the lines are in a diary that only grows, and have to be put back by a move. widgets/tabs shows one panel at a time, but the diagram's steps add up in one picture, so they're a list of buttons.
