@@ -122,6 +122,15 @@ async function openTab(browser, address, zoom) {
     visit: path => load("Page.navigate", { url: address + path }),
     reload: () => load("Page.reload"),
 
+    // Unlike `visit`, this doesn't wait for the page to be drawn.
+    async startVisit(path) {
+      const arrived = browser.next("Page.frameNavigated")
+      await send("Page.navigate", { url: address + path })
+      await arrived
+    },
+
+    slowProcessor: rate => send("Emulation.setCPUThrottlingRate", { rate }),
+
     // In the screen's pixels, whatever the zoom.
     async resize(width, height) {
       const metrics = { width, height, deviceScaleFactor: 1, mobile: false }

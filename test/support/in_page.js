@@ -100,6 +100,12 @@
       await settle()
     },
 
+    // Says where a control is, as soon as it's drawn.
+    async firstSightOf(label) {
+      const { x, y, width, height } = (await control(label)).getBoundingClientRect()
+      return { x: x + width / 2, y: y + height / 2 }
+    },
+
     // Scrolls a control into sight, and says where it is.
     async middleOf(label) {
       const found = await control(label)
