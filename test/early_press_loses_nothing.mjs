@@ -1,9 +1,9 @@
 #!/usr/bin/env node
 // What a crash took comes back a moment after the page opens. These press before that if they can.
-import { equal } from "node:assert/strict"
+import { deepEqual, equal } from "node:assert/strict"
 import { describe, test } from "node:test"
 import { setTimeout as sleep } from "node:timers/promises"
-import { withSittings } from "./support/chromium.mjs"
+import { withSittings, withTab } from "./support/chromium.mjs"
 
 const standing = async tab => (await tab.call("labels", ".score, .slot.open, .eyebrow")).join(" | ")
 
@@ -14,9 +14,13 @@ async function standingOf(tab, game) {
 
 const buyA = tab => tab.call("click", "Open slot A for 1 point")
 
-async function answer(tab) {
+async function aim(tab) {
   await tab.call("pressOnDial", "ArrowRight", 6)
   await tab.call("pressOnDial", "ArrowUp", 8)
+}
+
+async function answer(tab) {
+  await aim(tab)
   await tab.call("click", "Lift the board")
 }
 
@@ -33,11 +37,16 @@ async function playUntilKilled(tab) {
   await sleep(3000)
 }
 
+// The browser only takes a real press to be the player's, and not a script's click.
+async function press(tab, label) {
+  await tab.press(await tab.call("firstSightOf", label), { count: 1, time: Date.now() })
+}
+
 async function pressOnSight(tab, game, slot, slowness) {
   await tab.resize(1366, 768)
   await tab.slowProcessor(slowness)
   await tab.startVisit(`/?game=${game}`)
-  await tab.press(await tab.call("firstSightOf", `Open slot ${slot} for 1 point`), { count: 1, time: Date.now() })
+  await press(tab, `Open slot ${slot} for 1 point`)
   await sleep(3000)
   await tab.slowProcessor(1)
 }
@@ -55,5 +64,57 @@ describe("after the browser is killed, a press as soon as the board is drawn", {
       equal(await standing(tab), "Score 7 | A | D | H | Window 3 of 5")
       equal(await standingOf(tab, 7), "Score 7 | A | D | H | Window 3 of 5")
     }]))
+  }
+})
+
+const studyA = tab => tab.call("click", "Study slot A")
+const chalkIt = tab => tab.call("click", "Chalk it")
+const arrow = { x: 30, y: -40 }
+
+// Each kind of move, with the moves that it needs first, and the steps that lead up to its button.
+const kinds = [
+  { label: "Open slot A for 1 point", needs: [], steps: [], move: { buy: 0 } },
+  { label: "Chalk it", needs: [buyA], steps: [aim, studyA], move: { chalk: [0, arrow] } },
+  { label: "Rub out", needs: [buyA, aim, studyA, chalkIt], steps: [studyA], move: { rub_out: 0 } },
+  { label: "Lift the board", needs: [], steps: [aim], move: { answer: arrow } },
+  { label: "Next window", needs: [answer], steps: [], move: "go_on" },
+]
+
+async function savedMoves(tab) {
+  const diary = Object.entries(await tab.call("localTexts")).find(([key]) => key.endsWith("diary"))
+  return Object.fromEntries(JSON.parse(diary[1]).games)
+}
+
+// The move can be made both in what the crash leaves of the game and in what had been saved.
+async function moveAfterCrash(tab, game, { label, needs, steps, move }) {
+  const perform = async all => { for (const step of all) await step(tab) }
+  await tab.resize(1366, 768)
+  await tab.visit(`/?game=${game}`)
+  await perform(needs)
+  await sleep(1000)
+  const onDisk = await tab.call("localTexts")
+
+  await tab.visit("/?game=7")
+  if ((await tab.call("labels", "#dial")).length > 0) await answer(tab)
+  await perform([goOn, ...needs])
+  await sleep(3000)
+  const saved = await savedMoves(tab)
+
+  await tab.call("rollBackTo", onDisk)
+  await tab.slowDatabase(3000)
+  await tab.visit(`/?game=${game}`)
+  const firstShown = await standing(tab)
+  await perform(steps)
+  await press(tab, label)
+  await sleep(3000)
+  deepEqual(await savedMoves(tab), { ...saved, [game]: [...saved[game] ?? [], move] })
+  equal(firstShown.includes("Window 2 of 5"), game === 7)
+}
+
+describe("however late the lost moves come back, the first move is just added to them", { concurrency: 5 }, () => {
+  for (const game of [7, 10]) {
+    for (const kind of kinds) {
+      test(`with "${kind.label}" in game ${game}`, () => withTab({}, tab => moveAfterCrash(tab, game, kind)))
+    }
   }
 })

@@ -129,6 +129,9 @@ async function openTab(browser, address, zoom) {
       await arrived
     },
 
+    // Each page from now on waits this long for IndexedDB to open, the first time.
+    slowDatabase: ms => send("Page.addScriptToEvaluateOnNewDocument", { source: `probe.slowDatabase(${ms})` }),
+
     slowProcessor: rate => send("Emulation.setCPUThrottlingRate", { rate }),
 
     // In the screen's pixels, whatever the zoom.

@@ -172,6 +172,26 @@
       else timersHeld.resolve()
     },
 
+    slowDatabase(ms) {
+      indexedDB.open = (...values) => {
+        delete indexedDB.open
+        const request = indexedDB.open(...values)
+        request.addEventListener("success", event => {
+          event.stopImmediatePropagation()
+          realTimeout(() => request.dispatchEvent(new Event("success")), ms)
+        }, { once: true })
+        return request
+      }
+    },
+
+    localTexts: () => ({ ...localStorage }),
+
+    // Leaves localStorage as a crash does, with only what had reached the disk.
+    rollBackTo(texts) {
+      localStorage.clear()
+      Object.assign(localStorage, texts)
+    },
+
     addStyle(css) {
       document.head.appendChild(document.createElement("style")).textContent = css
     },
