@@ -24,6 +24,7 @@ It's written in Stet, whose pages are experimental, and has only been tried in C
 - A reload clears an arrow that hasn't been submitted, ends any studying, and leaves nothing to undo. The slots that were bought stay open, and the chalk stays.
 - Two tabs that save within a few milliseconds may lose a move, since the browser has no lock on that storage.
 - If a save fails, the page only gives a notice. The game goes on, but a reload loses the moves that weren't saved, including any that undid chalk.
+- If the browser's IndexedDB won't open just after a crash, the moves that the crash took don't come back, and the next move replaces them. Stet waits 20 seconds for it.
 - If what's saved is damaged, the diary of moves starts empty.
 - A version of the page from before chalk can't read a diary that has any, and takes it for damaged. So reload a tab that's still open on that version before playing in it.
 
@@ -61,6 +62,10 @@ A rule is proved only where it says so below. All of the proofs share three gaps
 - Only tested: a tab that has fallen behind drops the move that's made in it, and catches up. It tells that it's behind by counting the moves. It plays on from whatever moves are saved, even if they've replaced its own.
 - test/moves_outlast_a_crash.mjs kills the browser three seconds after each kind of move, and finds the move still there.
 - Only tested: the figures on the screen and in the copied result. Six whole games, including the best and the worst, are compared with a plain tally at every step.
+
+**No press loses a move that was saved, even just after a crash.** What a crash took comes back a moment after the page opens, and the page draws no game until then. So the first board is always the latest window's.
+- Checked on every move: `session.play` refuses to save before then.
+- Only tested: that the page waits long enough. Stet gives no sign when there's nothing to put back, so the page waits for a call of `Storage.get_file`, which Stet answers afterward, though its guides don't promise that. test/early_press_loses_nothing.mjs kills the browser and presses as soon as the board is drawn, at full speed and six times slower. It also makes each kind of move, in the same game and in another, with IndexedDB taking three seconds to open.
 
 **An arrow earns 10 points, less one for each full 5 mm/s that it's out,** and never less than none. The distance from its tip to the true one's is first rounded to a whole number.
 - Proved: all of that, and that the first answer adds just those points to the score. A smaller miss never earns less.

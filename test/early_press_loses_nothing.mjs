@@ -106,7 +106,7 @@ async function moveAfterCrash(tab, game, { label, needs, steps, move }) {
   const firstShown = await standing(tab)
   await perform(steps)
   await press(tab, label)
-  await sleep(3000)
+  await tab.call("wait", 1)
   deepEqual(await savedMoves(tab), { ...saved, [game]: [...saved[game] ?? [], move] })
   equal(firstShown.includes("Window 2 of 5"), game === 7)
 }

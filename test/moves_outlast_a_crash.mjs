@@ -7,11 +7,7 @@ import { withSittings } from "./support/chromium.mjs"
 
 const standing = async tab => (await tab.call("labels", ".score, .slot.open, h2, #dial .chalk-letter")).join(" | ")
 
-// What a crash took comes back a moment after the page opens.
-async function expectStanding(tab, expected) {
-  for (let tries = 0; tries < 100 && await standing(tab) !== expected; tries++) await sleep(100)
-  equal(await standing(tab), expected)
-}
+const expectStanding = async (tab, expected) => equal(await standing(tab), expected)
 
 async function answer(tab) {
   await tab.call("pressOnDial", "ArrowRight", 6)

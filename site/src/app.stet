@@ -30,23 +30,29 @@ view Page() {
   }
 
   <div id="top" class="shop light" on.keydown={hear(event)}>
-    <Sign shows_help={edit @shows_help}/>
-    <main>
-      if session.game.rounds.get(session.game.current) is some(round) {
-        <RoundScreen
-          key="{session.number}-{session.game.current}"
-          round={round}
-          level={Level.all[session.game.current]}
-          aim={session.aim}
-          can_undo={session.can_undo}
-          on.move={session.make_move(value)}
-          on.steer={session.steer(value)}
-          on.undo={session.undo()}
-        />
-      } else {
-        <Bill number={session.number} game={session.game} on.play_again={session.start_another()}/>
-      }
-    </main>
+    if session.is_ready {
+      <Sign shows_help={edit @shows_help}/>
+      <main>
+        if session.game.rounds.get(session.game.current) is some(round) {
+          <RoundScreen
+            key="{session.number}-{session.game.current}"
+            round={round}
+            level={Level.all[session.game.current]}
+            aim={session.aim}
+            can_undo={session.can_undo}
+            on.move={session.make_move(value)}
+            on.steer={session.steer(value)}
+            on.undo={session.undo()}
+          />
+        } else {
+          <Bill
+            number={session.number}
+            game={session.game}
+            on.play_again={session.start_another()}
+          />
+        }
+      </main>
+    }
     <toasts.ToastList/>
   </div>
 }

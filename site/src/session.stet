@@ -20,6 +20,9 @@ live earlier = storage.slot("diary", Diary())
 live saved = storage.slot("diary", @earlier.value, area: :unsent)
 live moves = @saved.value.moves_of(@number)
 
+// Until this is true, the diary may be missing moves that a crash took.
+pub var is_ready = false
+
 pub live number: GameNumber = number_in_address() else @first_days_number
 pub live game = game.replay(@number, @moves)
 
@@ -30,6 +33,15 @@ var known_moves: List<Move> = []
 
 pub live aim = @draft.aim()
 pub live can_undo = @draft.can_undo() and @game.rounds.get(@game.current)?.is_over() == false
+
+// Stet puts back what a crash took a moment after the page opens, but gives no sign if it took
+// nothing. A call for a file waits its turn behind that, so this asks for one that isn't there.
+// test/early_press_loses_nothing.mjs fails if that order ever changes.
+task wait_for_lost_moves {
+  _ = await Storage.get_file("diary")
+  @saved.read_again()
+  @is_ready = true
+}
 
 task start_each_window_afresh {
   restart on @number, @game.current
@@ -63,6 +75,10 @@ fn today() -> time.Date { locale.local_date(Clock.now()) else time.date(Clock.no
 fn number_in_address() -> GameNumber? { GameNumber.of(try (try router.query("game")).to_int()) }
 
 pub fn play(move: Move) {
+  if not @is_ready {
+    panic("a save now would replace the moves that a crash took")
+  }
+
   (game_number, seen) = (@number, @moves)
   was_up_to_date = @saved.change(it => {
     before = it.moves_of(game_number)
