@@ -164,6 +164,12 @@ async function openTab(browser, address, zoom) {
       }
     },
 
+    async pressEnter() {
+      for (const type of ["keyDown", "keyUp"]) {
+        await send("Input.dispatchKeyEvent", { type, key: "Enter", text: "\r", windowsVirtualKeyCode: 13 })
+      }
+    },
+
     // Takes a picture after each step, and names the places in an element where they differ at
     // all. If the element is taller than the screen, it does that for each screenful.
     async changes(selector, steps) {

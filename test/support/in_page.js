@@ -115,6 +115,11 @@
       return { x: x + width / 2, y: y + height / 2 }
     },
 
+    async rightEndOf(label) {
+      const { x, y } = await probe.middleOf(label)
+      return { x: x + (await control(label)).offsetWidth / 2 - 8, y }
+    },
+
     // A point just to the right of the help, which is over the dial on a wide screen.
     besideHelp: () => ({ x: all("dialog")[0].getBoundingClientRect().right + 5, y: innerHeight * 0.6 }),
 
