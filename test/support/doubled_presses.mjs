@@ -4,7 +4,7 @@ import { setTimeout as sleep } from "node:timers/promises"
 
 async function state(tab) {
   await tab.call("wait", 1)
-  const shown = await tab.call("labels", ".game-name, .eyebrow, h2, .reading, .studying, .chalk-letter, .slot.open, .score, .sill button")
+  const shown = await tab.call("labels", "body, .slot.open, [aria-pressed=true]")
   return [...shown, await tab.call("selection")].join(" | ")
 }
 

@@ -84,7 +84,7 @@
 
   window.probe = {
     async start(zoom) {
-      await until(() => all(".glass")[0])
+      await until(() => all(".glass, .bill")[0])
       await settle()
       if (Math.abs(devicePixelRatio - zoom) > 0.001) throw new Error("the zoom wasn't set")
     },
@@ -150,6 +150,15 @@
       await settle()
     },
 
+    // Plays any windows that are left.
+    async finishGame() {
+      while (!all(".bill")[0]) {
+        await probe.pressOnDial("ArrowUp", 8)
+        await probe.click("Lift the board")
+        await probe.click(labelOf(all(".paper .primary")[0]))
+      }
+    },
+
     onScreen: (selector, [x, y]) => new DOMPoint(x, y).matrixTransform(all(selector)[0].getScreenCTM()).toJSON(),
 
     // Paints all that's in an element one color.
@@ -187,6 +196,11 @@
         }, { once: true })
         return request
       }
+    },
+
+    refuseClipboard() {
+      navigator.clipboard.write = navigator.clipboard.writeText =
+        () => Promise.reject(new DOMException("Write permission denied.", "NotAllowedError"))
     },
 
     localTexts: () => ({ ...localStorage }),
