@@ -122,7 +122,8 @@ A rule is proved only where it says so below. All of the proofs share three gaps
 **No reload takes away a game that has a move in it.** Once the game on screen has one, the address gets its number, with no extra step for Back. A game that isn't today's offers the link "Play today's game". A page that's left open over midnight keeps its game, and within a minute stops calling it today's and offers the link.
 - Page tests reload after midnight, for each way that a game can come by a move, and leave a page open for two midnights.
 
-**The second half of a double click or tap does nothing** to what the first half put under it. On "Undo", both halves count. The dial takes no press within half a second and 40 pixels of a click on a button, a link or the help's backdrop.
+**A double click or tap is one press, on every button but "Undo",** where both halves count. Presses that begin more than half a second apart are two, and so are two presses of a key, or two clicks that the browser doesn't count as a double one. Nor does the second half do anything to what the first half put under it. The dial takes no press within half a second and 40 pixels of a click on a button, a link or the help's backdrop.
+- test/every_button_takes_one_press.mjs finds the buttons on each screen, and doubles a press on each, by mouse and by finger. test/switches_take_one_press.mjs tries both sides of the half second, and the Enter key.
 - test/second_press_does_nothing.mjs plays a whole game with each such press doubled, by mouse and by finger, on four screens.
 
 **A number always deals the same game.** Saved moves and shared links depend on that.

@@ -29,6 +29,9 @@
 
 html, body { background: var(--night) }
 
+/* In a dialog, a double click would otherwise select a word of the button. */
+button { user-select: none }
+
 .shop {
   min-height: 100dvh;
   background: radial-gradient(ellipse 90% 70% at 50% 10%, #26344b, transparent) var(--night);

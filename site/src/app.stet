@@ -29,7 +29,12 @@ view Page() {
     if @listener.press(key, commands) is some(:undo) and not key.repeat { session.undo() }
   }
 
-  <div id="top" class="shop light" on.keydown={hear(event)}>
+  <div
+    id="top"
+    class="shop light"
+    on.keydown={hear(event)}
+    on.pointerdown={second_press.note(event)}
+  >
     if session.is_ready {
       <Sign shows_help={edit @shows_help}/>
       <main>

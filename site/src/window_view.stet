@@ -4,7 +4,6 @@ import ./arrow { Arrow }
 import ./board_view { BehindBoard, Board }
 import ./point { Point }
 import ./round { Round }
-import ./second_press
 import ./sheet { Place, board_size, place_count }
 import ./sheet_view { Sheet }
 import ./stage { FrameMs, Stage }
@@ -85,7 +84,7 @@ pub view ShopWindow(
       </svg>
       for place in 0..place_count if not round.is_over() {
         if round.is_open(place) {
-          <StudyButton place={place} is_studied={studied == place} on.press={on.study(place)}/>
+          <StudyButton place={place} is_studied={studied == place} on.click={on.study(place)}/>
         } else {
           <PriceTag place={place} on.click={on.buy(place)}/>
         }
@@ -100,7 +99,12 @@ pub view ShopWindow(
           if @is_lowered_again { "Raise the board" } else { "Lower the board and look again" }
         </button>
       } else {
-        <button class="small undo" disabled={not can_undo} on.click={on.undo()}>
+        <button
+          class="small undo"
+          data-counts-each-press=""
+          disabled={not can_undo}
+          on.click={on.undo()}
+        >
           <Icon name={icons.undo_2}/>"Undo"
         </button>
       }
@@ -144,14 +148,7 @@ view PriceTag(place: Place, ...button) {
 }
 
 // This lies over an open slot, so it draws nothing.
-view StudyButton(place: Place, is_studied: Bool, on.press) {
-  var previous: PointerEvent? = none
-
-  fn press(click: PointerEvent) {
-    if not second_press.continues(click, @previous) { on.press() }
-    @previous = click
-  }
-
+view StudyButton(place: Place, is_studied: Bool, ...button) {
   <button
     id="study-{place}"
     class="plain study"
@@ -159,6 +156,6 @@ view StudyButton(place: Place, is_studied: Bool, on.press) {
     aria-pressed={is_studied}
     style.left="{centre_in_percent(place).x}%"
     style.top="{centre_in_percent(place).y}%"
-    on.click={press(event)}
+    ...
   ></button>
 }
