@@ -9,9 +9,11 @@ import { extname, join } from "node:path"
 
 const types = { ".html": "text/html", ".js": "text/javascript", ".svg": "image/svg+xml" }
 
+// The site is at the top, and also in any folder under /games/.
 async function serveSite() {
   const server = createServer(async (request, response) => {
-    const path = new URL(request.url, "http://site").pathname.replace(/\/$/, "/index.html")
+    const path = new URL(request.url, "http://site").pathname
+      .replace(/^\/games\/[^/]+/, "").replace(/\/$/, "/index.html")
     const body = await readFile(join(process.env.SITE, path)).catch(() => null)
     response.writeHead(body ? 200 : 404, { "content-type": types[extname(path)] ?? "text/plain" })
     response.end(body)
@@ -117,6 +119,7 @@ async function openTab(browser, address, zoom) {
   }
 
   return {
+    address,
     call,
     picture,
     visit: path => load("Page.navigate", { url: address + path }),

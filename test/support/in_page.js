@@ -130,6 +130,18 @@
         width > 0 && left >= 0 && top >= 0 && right <= innerWidth && bottom <= innerHeight)
     },
 
+    // Whether there's a match, and all of each one's text is on the screen, with nothing over it and
+    // none of it cut off.
+    isLegible(selector) {
+      const isShown = (element, { left, top, right, bottom }) =>
+        [left + 1, right - 1].every(x => [top + 1, bottom - 1].every(y => element.contains(document.elementFromPoint(x, y))))
+      return all(selector).length > 0 && all(selector).every(element => {
+        const text = new Range()
+        text.selectNodeContents(element)
+        return [...text.getClientRects()].every(line => isShown(element, line))
+      })
+    },
+
     widthOf: selector => all(selector)[0].getBoundingClientRect().width,
 
     // In the page's pixels, for text in an <svg>.

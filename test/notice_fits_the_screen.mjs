@@ -1,0 +1,51 @@
+#!/usr/bin/env node
+// If the browser won't copy the result, a notice gives the link. A page test can't refuse the clipboard.
+import { deepEqual, ok } from "node:assert/strict"
+import { describe, test } from "node:test"
+import { setTimeout as sleep } from "node:timers/promises"
+import { withTab } from "./support/chromium.mjs"
+
+// A link this long, whose folder's name is one letter over and over.
+function pathOf(tab, length, letter) {
+  const path = name => `/games/${name}/index.html?game=7`
+  return path(letter.repeat(length - (tab.address + path("")).length))
+}
+
+async function openBill(tab, path) {
+  await tab.visit(path)
+  await tab.call("finishGame")
+  await tab.call("refuseClipboard")
+}
+
+async function tap(tab, label) {
+  await sleep(600)  // So that it isn't taken for the rest of a double tap.
+  await tab.press(await tab.call("middleOf", label), { isFinger: true, time: Date.now() })
+  await tab.call("wait", 1)
+}
+
+const isNoticeInSight = async tab =>
+  await tab.call("isInSight", ".toast, .toast button") && await tab.call("isLegible", ".toast > *")
+
+async function readAndDismiss(tab, path) {
+  await openBill(tab, path)
+  await tap(tab, "Copy result")
+  deepEqual(await tab.call("labels", ".toast > *"),
+    [`This browser wouldn’t copy it. The link is ${tab.address}${path}`, "Dismiss"])
+  ok(await isNoticeInSight(tab))
+
+  await tap(tab, "Dismiss")
+  deepEqual(await tab.call("labels", ".toast"), [])
+  await tap(tab, "Play another game")
+  deepEqual(await tab.call("labels", ".eyebrow"), ["Window 1 of 5"])
+}
+
+describe("the notice shows its whole link, and a tap dismisses it", { concurrency: 3 }, () => {
+  for (const [width, height] of [[320, 550], [375, 667], [568, 320]]) {
+    test(`at ${width} by ${height}`, () => withTab({}, async tab => {
+      await tab.resize(width, height)
+      await tab.addTouchScreen()
+      await readAndDismiss(tab, "/games/barber/index.html?game=7")
+      await readAndDismiss(tab, pathOf(tab, 200, "a"))
+    }))
+  }
+})
