@@ -4,6 +4,7 @@ import { deepEqual, ok } from "node:assert/strict"
 import { describe, test } from "node:test"
 import { setTimeout as sleep } from "node:timers/promises"
 import { withTab } from "./support/chromium.mjs"
+import { screens } from "./support/screens.mjs"
 
 // A link this long, whose folder's name is one letter over and over.
 function pathOf(tab, length, letter) {
@@ -46,6 +47,32 @@ describe("the notice shows its whole link, and a tap dismisses it", { concurrenc
       await tab.addTouchScreen()
       await readAndDismiss(tab, "/games/barber/index.html?game=7")
       await readAndDismiss(tab, pathOf(tab, 200, "a"))
+    }))
+  }
+})
+
+async function screensThatHideIt(tab) {
+  const bad = []
+  for (const [width, height] of screens) {
+    await tab.resize(width, height)
+    if (!await isNoticeInSight(tab)) bad.push(`${width} by ${height}`)
+  }
+  return bad
+}
+
+// Someone who is refused may well try again, in this game or the next. "W" is the widest letter.
+describe("every notice is wholly in sight on every screen, however often the copy fails", { concurrency: 3 }, () => {
+  for (const [length, letter] of [[70, "-"], [130, "i"], [200, "W"]]) {
+    test(`with a link of ${length} characters, full of "${letter}"`, () => withTab({}, async tab => {
+      await tab.addTouchScreen()
+      await openBill(tab, pathOf(tab, length, letter))
+      await tab.call("click", "Copy result")
+      deepEqual(await screensThatHideIt(tab), [])
+
+      await tab.call("click", "Play another game")
+      await tab.call("finishGame")
+      for (let tries = 0; tries < 4; tries++) await tab.call("click", "Copy result")
+      deepEqual(await screensThatHideIt(tab), [])
     }))
   }
 })
