@@ -32,6 +32,13 @@ html, body { background: var(--night) }
 /* In a dialog, a double click would otherwise select a word of the button. */
 button { user-select: none }
 
+/* A notice may hold a long link, which has no spaces to break at. */
+.toast { overflow-wrap: anywhere }
+
+@media (height < 34rem) {
+  .toasts:has([data-kind=error]) { width: min(32rem, 100vw - 2rem) }
+}
+
 .shop {
   min-height: 100dvh;
   background: radial-gradient(ellipse 90% 70% at 50% 10%, #26344b, transparent) var(--night);

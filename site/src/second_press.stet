@@ -14,12 +14,11 @@ var first: MouseEvent? = none
 // The pointer's latest coming down.
 var latest_press = PointerEvent {}
 
-// The button that the latest click was on, and the press that began it. It's none after a key.
+// The button that the latest click was on, and the press that began it.
 var clicked: (Element, PointerEvent)? = none
 
 task drop_second_presses {
-  document.on_click(click => remember(click), capture: true)
-  document.on_click(click => drop_if_repeated(click), capture: true)
+  document.on_click(click => hear(click), capture: true)
   document.on_pointerdown(press => if is_stray(press) { press.stop_propagation() }, capture: true)
   document.on_mousedown(press => if is_stray(press) { press.prevent_default() }, capture: true)
   await sleep(forever)
@@ -28,6 +27,13 @@ task drop_second_presses {
 // The page passes on its own event, since the time on the browser's doesn't follow a page test's
 // clock.
 pub fn note(press: PointerEvent) { @latest_press = press }
+
+fn hear(click: MouseEvent) {
+  // A click that a key or the page itself made is no half of a double one.
+  if click.detail == 0 { return }
+  remember(click)
+  drop_if_repeated(click)
+}
 
 action remember(click: MouseEvent) {
   restart if running
@@ -50,7 +56,6 @@ fn is_stray(press: MouseEvent) -> Bool {
 
 fn drop_if_repeated(click: MouseEvent) {
   previous = @clicked.take()
-  if click.detail == 0 { return }  // A key made this click.
   button = click.target?.as<Element>()?.closest("button:not([data-counts-each-press])") else return
   @clicked = (button, @latest_press)
   (previous_button, previous_press) = previous else return
