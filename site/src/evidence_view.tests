@@ -122,6 +122,19 @@ test "an arrow that loses one point to a slot's pull has that slot blamed" {
   expect tab.count(css(".lure.ink-2")) == 1 and tab.count(css(".gap")) == 0
 }
 
+// C suggests (-11, -61).
+test "an arrow that ends beyond the suggestion is said to have been drawn past it" {
+  (x, y, how_far) = each(
+    (-40, -78, "past it"),
+    (-12, -61, "past it"),
+    (-11, -61, "100% of the way there"),
+    (-10, -61, "98% of the way there"),
+    (10, -48, "51% of the way there"),
+  )
+  expect text_of(blame_in_game_7(x, y), ".blame")
+    == "Slot C misled you most. It suggested 62 mm/s at 350°, and drew you {how_far}."
+}
+
 test "if no slot drew the arrow, the one whose stripes it gets most wrong is blamed" {
   (x, y, miss, speed) = each(
     (65, -75, 51, "at 97"),
