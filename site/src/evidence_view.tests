@@ -5,11 +5,14 @@
 //   G     20°                     64.5     (-29, -79)
 //   C     340°                    42.6     (-62, -23)
 import test_tabs { BrowserTab, css, wait }
+import ./dealer
+import ./level { Level }
 import ./page_helpers {
   answer, buy, chalk, chalk_lines, chalk_two_lines, number_in, numbers_in, open_game, shift_of,
   text_of,
 }
 import ./point { Point }
+import ./vector { Vector }
 
 with test_tabs
 
@@ -133,6 +136,29 @@ test "an arrow that ends beyond the suggestion is said to have been drawn past i
   )
   expect text_of(blame_in_game_7(x, y), ".blame")
     == "Slot C misled you most. It suggested 62 mm/s at 350°, and drew you {how_far}."
+}
+
+// Whether the triangle of the three tips has a blunt corner at the suggestion's, by Pythagoras.
+fn is_blunt(truth: Arrow, suggestion: Vector, tip: Arrow) -> Bool {
+  sides = [truth.minus(tip), truth.minus(suggestion), tip.minus(suggestion)]
+  sides[0].dot(sides[0]) > sides[1].dot(sides[1]) + sides[2].dot(sides[2])
+}
+
+test "of the arrows that a slot draws, just those beyond its suggestion are said to be past it" {
+  set_time_limit(120s)
+
+  round = Round(dealer.deal(7, each(Level.all)))
+  place: Place = each(round.open_places())
+  for tip in arrow.all_arrows() {
+    (words, pull) = (charge(round, place, tip), blame.pull_of(round, place, tip))
+    if pull == 0 {
+      expect words.starts_with("Its stripes cross ")
+    } else if is_blunt(round.puzzle.motion, round.puzzle.suggestion(place), tip) {
+      expect words.ends_with(", and drew you past it.")
+    } else {
+      expect words.ends_with(", and drew you {pull}% of the way there.")
+    }
+  }
 }
 
 test "if no slot drew the arrow, the one whose stripes it gets most wrong is blamed" {
