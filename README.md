@@ -71,8 +71,8 @@ A rule is proved only where it says so below. All of the proofs share three gaps
 - Proved: all of that, and that the first answer adds just those points to the score. A smaller miss never earns less.
 - Only tested: turning a drag or a key into an arrow. test/arrow_stays_put.mjs checks that a mouse only moves it while a button is down, even if the page missed the release.
 
-**A slot is blamed just when the arrow earned less than 10.** It's the open slot that drew your arrow the largest part of the way from the truth to what it suggested. That part is how much nearer to the suggestion your arrow ends than the true one does, in percent, rounded up. So it falls again for an arrow that overshoots. A round slot is taken to suggest a motion square to its stripes, and a long one a motion along its length. That's a model of the eye, and yours may differ. If no open slot drew your arrow, it's the one whose stripes your arrow gets most wrong. Their real speed and the one that your arrow would give them are each rounded to whole mm/s, with halves away from zero, and the first slot in the diagram's list wins a tie. The diagram then marks the gap from your arrow's tip to that slot's line.
-- Proved: a suggestion is square to a round slot's stripes, or along a long slot, and would move the stripes as the truth does, both to within its rounding. Each slot's percentage is as described.
+**A slot is blamed just when the arrow earned less than 10.** It's the open slot that drew your arrow the largest part of the way from the truth to what it suggested. That part is how much nearer to the suggestion your arrow ends than the true one does, in percent, rounded up. So it falls again for an arrow that overshoots. If yours ends beyond the line through the suggestion's tip that's square to the way there, the page says "drew you past it" in place of the percentage. A round slot is taken to suggest a motion square to its stripes, and a long one a motion along its length. That's a model of the eye, and yours may differ. If no open slot drew your arrow, it's the one whose stripes your arrow gets most wrong. Their real speed and the one that your arrow would give them are each rounded to whole mm/s, with halves away from zero, and the first slot in the diagram's list wins a tie. The diagram then marks the gap from your arrow's tip to that slot's line.
+- Proved: a suggestion is square to a round slot's stripes, or along a long slot, and would move the stripes as the truth does, both to within its rounding. Each slot's percentage is as described, and so is whether an arrow is past its suggestion.
 - Proved: a slot is blamed just when the arrow earned less than 10, it's an open one, and no open slot has a higher percentage. If they're all 0, it's the first with the largest difference between those two speeds, rounded as above. A finished game's bill says "None" just where the aim is 10.
 - Only tested: that the bill names the same slot.
 

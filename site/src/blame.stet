@@ -38,6 +38,16 @@ pub fn pull_of(round: Round, place: Place, answer: Arrow) -> Int {
   pull(round.puzzle.suggestion(place), round.puzzle.motion, answer)
 }
 
+// Whether the answer ends beyond the line through a suggestion that's square to the way there from
+// the truth.
+pub fn is_past(suggestion: Vector, truth: Vector, answer: Vector) -> Bool {
+  // By Pythagoras, an answer on that line is just this far from the truth.
+  spec on_line = squared_gap(suggestion, truth) + squared_gap(suggestion, answer)
+  claim result == (squared_gap(answer, truth) > on_line)
+
+  answer.minus(suggestion).dot(suggestion.minus(truth)) > 0
+}
+
 // How far out the answer has a slot's stripes, going by the two speeds that the player is told.
 fn error_of(round: Round, place: Place, answer: Arrow) -> Int {
   spec real = round.puzzle.slots[place].stripe_speed(round.puzzle.motion)

@@ -113,7 +113,9 @@ fn charge(round: Round, place: Place, answer: Arrow) -> Text {
   (slot, truth) = (round.puzzle.slots[place], round.puzzle.motion)
   pull = blame.pull_of(round, place, answer)
   if pull > 0 {
-    return "It suggested {wording.suggestion(slot, truth)}, and drew you {pull}% of the way there."
+    is_past = blame.is_past(slot.suggestion(truth), truth, answer)
+    how_far = if is_past { "past it" } else { "{pull}% of the way there" }
+    return "It suggested {wording.suggestion(slot, truth)}, and drew you {how_far}."
   }
 
   "Its stripes cross {wording.stripe_speed(slot.stripe_speed(truth))}, "
