@@ -8,8 +8,8 @@ import test_tabs { BrowserTab, css, wait }
 import ./dealer
 import ./level { Level }
 import ./page_helpers {
-  answer, buy, chalk, chalk_lines, chalk_two_lines, number_in, numbers_in, open_game, shift_of,
-  text_of,
+  answer, arrow_tip, buy, chalk, chalk_lines, chalk_two_lines, number_in, numbers_in, open_game,
+  set_arrow, shift_of, study, text_of,
 }
 import ./point { Point }
 import ./vector { Vector }
@@ -244,6 +244,46 @@ test "a chalked slot's step draws its line and compares it with the truth, even 
   wait(1.5s)
   tab.click("Next window")
   expect chalk_lines(tab).is_empty() and tab.is_disabled("Aim at my chalk")
+}
+
+// Game 971's first sheet slides at (38, 14), which is 40.497 mm/s. A's stripes advance toward 110°,
+// and the table of sines makes their speed 40.508.
+test "stripes aren't said to outrun their sheet or the arrow, when they're studied or chalked" {
+  tab = open_game(number: 971)
+  study(tab, "A")
+  set_arrow(tab, -38, -14)
+  expect text_of(tab, ".studying") == "Slot A backward at 40 mm/s"
+  set_arrow(tab, 38, 14)
+  expect text_of(tab, ".studying") == "Slot A at 40 mm/s"
+  tab.click("Chalk it")
+  for letter in ["I", "C"] { chalk(tab, letter, 38, 14) }
+  expect chalk_lines(tab) == ["A 40 toward 110", "C 20 toward 170", "I 14 toward 40"]
+
+  tab.click("Aim at my chalk")
+  expect arrow_tip(tab, "#dial .arrow.player") == (38.0, 14.0)
+  tab.click("Lift the board")
+  expect text_of(tab, ".score, .legend .truth") == "Score 10 | The sheet: 40 mm/s at 110°"
+  expect caption_after(tab, "A")
+    .ends_with("You chalked it at 40 mm/s. Its stripes cross at 40 mm/s.")
+}
+
+test "chalk that was saved as faster than its arrow comes back at the arrow's speed" {
+  tab = open_game(number: 971)
+  moves = `{"chalk":[0,{"x":38,"y":14}]},{"answer":{"x":38,"y":14}}`
+  tab.store(:unsent, "diary", "\{\"games\":[[971,[{moves}]]]\}")
+  tab.reload()
+  expect caption_after(tab, "A")
+    .ends_with("You chalked it at 40 mm/s. Its stripes cross at 40 mm/s.")
+  expect chalk_lines(tab) == ["A 40 toward 110"] and text_of(tab, ".score") == "Score 10"
+}
+
+test "the blame doesn't have stripes outrun their sheet or the arrow" {
+  tab = open_game(number: 971)
+  answer(tab, 85, 31)
+  expect text_of(tab, ".legend .player") == "You: 90 mm/s at 110°"
+  expect text_of(tab, ".blame")
+    == "Slot A misled you most. Its stripes cross at 40 mm/s, "
+      + "but your arrow would move them at 90 mm/s."
 }
 
 test "one line is compared with the truth, even if it's backward, but isn't given a worth" {
