@@ -27,6 +27,9 @@ pub fn Slot.reading(self, motion: Vector) -> Int { angle.unit(@across).dot(motio
 
 // The reading in whole millimetres a second. It's negative if the stripes would go backward.
 pub fn Slot.stripe_speed(self, motion: Vector) -> Int {
+  // Stripes never outrun what moves them, forward or backward.
+  claim result.abs() <= motion.length()
+
   // It's the nearest whole number, and a half goes away from zero.
   spec square = angle.unit(@across)
   spec exact = square.x * motion.x + square.y * motion.y
