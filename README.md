@@ -71,13 +71,13 @@ A rule is proved only where it says so below. All of the proofs share three gaps
 - Proved: all of that, and that the first answer adds just those points to the score. A smaller miss never earns less.
 - Only tested: turning a drag or a key into an arrow. test/arrow_stays_put.mjs checks that a mouse only moves it while a button is down, even if the page missed the release.
 
-**A slot is blamed just when the arrow earned less than 10.** It's the open slot that drew your arrow the largest part of the way from the truth to what it suggested. That part is how much nearer to the suggestion your arrow ends than the true one does, in percent, rounded up. So it falls again for an arrow that overshoots. If yours ends beyond the line through the suggestion's tip that's square to the way there, the page says "drew you past it" in place of the percentage. A round slot is taken to suggest a motion square to its stripes, and a long one a motion along its length. That's a model of the eye, and yours may differ. If no open slot drew your arrow, it's the one whose stripes your arrow gets most wrong. Their real speed and the one that your arrow would give them are each rounded to whole mm/s, with halves away from zero, and the first slot in the diagram's list wins a tie. The diagram then marks the gap from your arrow's tip to that slot's line.
+**A slot is blamed just when the arrow earned less than 10.** It's the open slot that drew your arrow the largest part of the way from the truth to what it suggested. That part is how much nearer to the suggestion your arrow ends than the true one does, in percent, rounded up. So it falls again for an arrow that overshoots. If yours ends beyond the line through the suggestion's tip that's square to the way there, the page says "drew you past it" in place of the percentage. A round slot is taken to suggest a motion square to its stripes, and a long one a motion along its length. That's a model of the eye, and yours may differ. If no open slot drew your arrow, it's the one whose stripes your arrow gets most wrong. That goes by their real whole speed and the one that your arrow would give them, as defined below, and the first slot in the diagram's list wins a tie. The diagram then marks the gap from your arrow's tip to that slot's line.
 - Proved: a suggestion is square to a round slot's stripes, or along a long slot, and would move the stripes as the truth does, both to within its rounding. Each slot's percentage is as described, and so is whether an arrow is past its suggestion.
-- Proved: a slot is blamed just when the arrow earned less than 10, it's an open one, and no open slot has a higher percentage. If they're all 0, it's the first with the largest difference between those two speeds, rounded as above. A finished game's bill says "None" just where the aim is 10.
+- Proved: a slot is blamed just when the arrow earned less than 10, it's an open one, and no open slot has a higher percentage. If they're all 0, it's the first with the largest difference between those two whole speeds. A finished game's bill says "None" just where the aim is 10.
 - Only tested: that the bill names the same slot.
 
-**A round slot's suggestion is printed at its stripes' speed,** or at the sheet's if that's less.
-- Proved: a round slot's suggestion has that speed, and a long slot's has its own, rounded to whole mm/s.
+**Stripes are never said to move faster than the sheet or the arrow that moves them,** forward or backward. Their *whole speed* is rounded to the nearest mm/s, with halves away from zero, or is the sheet's or the arrow's own printed speed if that's less. Studying, chalk, the diagram and the blame all use it, and so does chalk that was saved earlier. A round slot's suggestion is printed at that speed too. A long slot's has its own, which may well be more than the sheet's, as a barber's pole's is.
+- Proved: the whole speed is just as described, for any stripes and any motion. A round slot's suggestion has that speed, and a long slot's has its own, rounded to whole mm/s.
 
 **Each slot's band** holds the arrows that would move its stripes within 15% of their real speed.
 - Proved: a band holds those arrows and no others. So the true motion always fits, and an arrow that would stop or reverse a slot's stripes never does.
@@ -87,8 +87,7 @@ A rule is proved only where it says so below. All of the proofs share three gaps
 **Nothing in the diagram hides the area that still fits.** From the second slot on, it's painted white over everything else, with only the two arrows' outlines traced on it. The first slot leaves its whole band, where a good chalk line lies from end to end, so what crosses that shows through faintly. A tag that would touch the area moves outward until it's clear.
 - test/fitting_area_shows.mjs reads the area's pixels after each of nine chalked slots, in three windows. They include game 1's first.
 
-**Until the answer, pressing an open slot studies it.** Pressing it again stops, a double click is one press, and buying a slot changes nothing about it. With an arrow, the lights become bars, 60 mm apart, which lie along that slot's stripes and cross at the speed that the arrow would give them. The dial shows that speed, and a dashed line through the arrow's tip. Studying isn't a move, so it isn't saved.
-- Proved: the studied speed is rounded to the nearest whole mm/s.
+**Until the answer, pressing an open slot studies it.** Pressing it again stops, a double click is one press, and buying a slot changes nothing about it. With an arrow, the lights become bars, 60 mm apart, which lie along that slot's stripes and cross at the speed that the arrow would give them. The dial shows that as a whole speed, and a dashed line through the arrow's tip. Studying isn't a move, so it isn't saved.
 - Page tests read the bars and the line back, and test/slots_show_only_stripes.mjs finds no bar in any slot. test/chalk_takes_one_press.mjs doubles each press, by mouse and by finger.
 
 **Only an open slot can be chalked, and chalk is free.** "Chalk it" keeps the studied speed as the slot's line, in place of any that it had, and "Rub out" removes it. Both are moves, which end the studying and leave the arrow alone. Chalk never opens a slot or changes the score, and it can't change after the answer. The diagram then draws each line at its slot's step, and says what "Aim at my chalk" was worth. A window that ever had chalk gets a † on the bill and in the copied result.

@@ -15,7 +15,7 @@ pub fn turn(angle: Angle, degrees: Int) -> Angle {
 // The vector that points along an angle.
 pub fn unit(angle: Angle) -> Vector {
   claim result.x.abs() <= unit_length and result.y.abs() <= unit_length
-  claim 999 * 999 < result.x * result.x + result.y * result.y < 1001 * 1001
+  claim 999 * 999 < result.x * result.x + result.y * result.y < 1_000_600
   claim result.x.abs() + result.y.abs() <= 1415
 
   Vector { x: sine(angle), y: -sine(turn(angle, 90)) }

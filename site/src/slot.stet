@@ -30,13 +30,18 @@ pub fn Slot.stripe_speed(self, motion: Vector) -> Int {
   // Stripes never outrun what moves them, forward or backward.
   claim result.abs() <= motion.length()
 
-  // It's the nearest whole number, and a half goes away from zero.
+  // Short of that, it's the nearest whole number, and a half goes away from zero.
   spec square = angle.unit(@across)
   spec exact = square.x * motion.x + square.y * motion.y
-  claim (1000 * result - exact).abs() <= 500
-  claim if (1000 * result - exact).abs() == 500 { (1000 * result).abs() > exact.abs() }
+  claim if exact.abs() < 1000 * motion.length() + 500 {
+    (1000 * result - exact).abs() < 500
+      or (1000 * result - exact).abs() == 500 and (1000 * result).abs() > exact.abs()
+  } else {
+    result == if exact < 0 { -motion.length() } else { motion.length() }
+  }
 
-  size = nearest(@reading(motion).abs(), angle.unit_length)
+  // Some of the table's unit vectors are a little too long, which can tip the rounding up.
+  size = min(nearest(@reading(motion).abs(), angle.unit_length), motion.length())
   if @reading(motion) < 0 { -size } else { size }
 }
 
@@ -68,14 +73,13 @@ pub fn Slot.suggestion(self, motion: Vector) -> Vector {
 // The speed that's printed for the suggestion. A round slot suggests just what its stripes do, so
 // the length of its rounded tip, which can be 1 off their speed, isn't used.
 pub fn Slot.suggested_speed(self, motion: Vector) -> Int {
-  // A round slot never looks faster than the sheet. Short of that, it's as fast as its stripes.
-  spec stripes = @stripe_speed(motion)
+  // A round slot is as fast as its stripes, so it never looks faster than the sheet.
   claim if @lean == 0 { result <= motion.length() }
-  claim if @lean == 0 { result == stripes or result == motion.length() < stripes }
+  claim if @lean == 0 { result == @stripe_speed(motion) }
   claim if @lean != 0 { result == @suggestion(motion).length() }
 
   match @shape() {
-    :round => min(@stripe_speed(motion), motion.length())
+    :round => @stripe_speed(motion)
     :long => @suggestion(motion).length()
   }
 }

@@ -30,7 +30,7 @@ test "stripes that face opposite ways aren't different" {
 }
 
 // The sheet does 36.497 mm/s, and the table of sines makes the stripes' speed 36.504.
-test "a round slot's suggestion has the sheet's speed, if its stripes' would round to more" {
+test "stripes and their round slot have the sheet's speed, if theirs would round to more" {
   (slot, motion) = (Slot { across: 10 }, Vector { x: 6, y: -36 })
-  expect slot.stripe_speed(motion) == 37 and slot.suggested_speed(motion) == 36
+  expect slot.stripe_speed(motion) == 36 and slot.suggested_speed(motion) == 36
 }
