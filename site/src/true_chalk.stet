@@ -64,9 +64,6 @@ proof fn product_is_bounded(dot: Int, cross: Int, unit: Int, motion: Int, speed:
   require dot * dot + cross * cross == unit * motion and unit < 1_000_600
   require 0 <= speed <= 80 and 0 <= 4 * motion < (2 * speed + 1) * (2 * speed + 1)
   claim dot.abs() <= 1000 * speed + 525
-
-  prove dot * dot <= 1_000_600 * motion
-  prove dot * dot <= (1000 * speed + 525) * (1000 * speed + 525)
 }
 
 // Say that at most nine lines each pass within 0.525 mm/s of a motion, and two of them cross at 40°
