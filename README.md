@@ -118,7 +118,7 @@ A rule is proved only where it says so below. All of the proofs share three gaps
 **A round fits a small screen.** From 320 by 550 upright, or from 568 by 320 sideways, the whole board, the whole dial, the score, the studied speed, the three buttons for chalk, "Undo" and "Lift the board" are in sight together. The board is at least 200 pixels wide, the dial's disc 140, and the type on the dial and the diagram at least 10 high. The page scrolls the board into sight whenever it lifts.
 - test/round_fits_the_screen.mjs measures all five windows on 138 screens, which include both sides of each breakpoint. Each of those is also tried while studying, with nine lines. That's with the usual text size, and the fonts of the machine that runs it.
 
-**If the browser won't copy the result, a notice gives the link.** On all of those screens, the whole notice, its link and its button are in sight, for a link of up to 200 characters. Each try takes away the last one's notice of failure, so they don't pile up.
+**If the browser won't copy the result, a notice gives the link.** On all of those screens, the whole notice, its link and its button are in sight, for a link of up to 200 characters. Trying again adds no second notice, and one for another game's link waits out of sight until the newer one is dismissed.
 - test/notice_fits_the_screen.mjs measures it on the same 138 screens, with three lengths of link, and dismisses it by finger on three of them.
 
 **No reload takes away a game that has a move in it.** Once the game on screen has one, the address gets its number, with no extra step for Back. A game that isn't today's offers the link "Play today's game". A page that's left open over midnight keeps its game, and within a minute stops calling it today's and offers the link.

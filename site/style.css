@@ -35,6 +35,9 @@ button { user-select: none }
 /* A notice may hold a long link, which has no spaces to break at. */
 .toast { overflow-wrap: anywhere }
 
+/* A small screen has room for only one such notice, so an older one waits until that's dismissed. */
+.toast[data-kind=error] ~ .toast[data-kind=error] { display: none }
+
 @media (height < 34rem) {
   .toasts:has([data-kind=error]) { width: min(32rem, 100vw - 2rem) }
 }

@@ -24,8 +24,9 @@ async function tap(tab, label) {
   await tab.call("wait", 1)
 }
 
-const isNoticeInSight = async tab =>
-  await tab.call("isInSight", ".toast, .toast button") && await tab.call("isLegible", ".toast > *")
+const isNoticeInSight = async tab => await tab.call("countDrawn", ".toast") === 1
+  && await tab.call("isInSight", ".toast:first-child, .toast:first-child button")
+  && await tab.call("isLegible", ".toast:first-child > *")
 
 async function readAndDismiss(tab, path) {
   await openBill(tab, path)
@@ -73,6 +74,12 @@ describe("every notice is wholly in sight on every screen, however often the cop
       await tab.call("finishGame")
       for (let tries = 0; tries < 4; tries++) await tab.call("click", "Copy result")
       deepEqual(await screensThatHideIt(tab), [])
+
+      // The first game's notice has waited its turn.
+      await tap(tab, "Dismiss")
+      ok(await isNoticeInSight(tab) && (await tab.call("labels", ".toast > span"))[0].endsWith("?game=7"))
+      await tap(tab, "Dismiss")
+      deepEqual(await tab.call("labels", ".toast"), [])
     }))
   }
 })

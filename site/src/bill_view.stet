@@ -37,20 +37,17 @@ pub view Bill(number: GameNumber, game: Game, on.play_again) {
 
 fn copy_result(number: GameNumber, game: Game) {
   link = "{window.origin}{window.location.pathname}?game={number}"
-  is_copied = await Clipboard.write(bill.summary(number, game, link))
-  await dismiss_failure()
-  if is_copied {
+  if await Clipboard.write(bill.summary(number, game, link)) {
     toasts.show("Copied, with a link to the same five windows.", kind: :success)
   } else {
-    toasts.show("This browser wouldn’t copy it. The link is {link}", kind: :error, duration: 0s)
+    show_failure("This browser wouldn’t copy it. The link is {link}")
   }
 }
 
-// A failure's notice stays until it's dismissed, and a small screen has room for only one.
-// widgets/toasts has no call that takes one away, so this presses its button.
-fn dismiss_failure() {
-  button = document.query_selector(".toast[data-kind=error] button")?.as<HTMLElement>() else return
-  await button.click()
+// Each of these has to be dismissed, so another try doesn't repeat the one that's showing.
+fn show_failure(text: Str) {
+  showing = document.query_selector(".toast[data-kind=error] > span")?.text_content
+  if showing != text { toasts.show(text, kind: :error, duration: 0s) }
 }
 
 // A round's two arrows, in miniature.

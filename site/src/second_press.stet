@@ -29,7 +29,7 @@ task drop_second_presses {
 pub fn note(press: PointerEvent) { @latest_press = press }
 
 fn hear(click: MouseEvent) {
-  // A click that a key or the page itself made is no half of a double one.
+  // A click that a key made is no half of a double one.
   if click.detail == 0 { return }
   remember(click)
   drop_if_repeated(click)

@@ -142,6 +142,8 @@
       })
     },
 
+    countDrawn: selector => all(selector).filter(element => element.checkVisibility()).length,
+
     widthOf: selector => all(selector)[0].getBoundingClientRect().width,
 
     // In the page's pixels, for text in an <svg>.
