@@ -47,6 +47,19 @@ test "the bill blames the slot that the diagram does, in a game that the first v
   expect tab.texts(css("tbody tr"))[0] == "A quick trim {line}"
 }
 
+test "a game that's dead on can pay for five slots and still make Master barber, but not for six" {
+  (letters, rank, total) = each(("ADEGH", "Master barber", 45), ("ADEGHI", "First chair", 44))
+  tab = open_game(number: 7)
+  for letter in letters.chars { buy(tab, "{letter}") }
+  for (x, y) in [(32, -36), (36, 12), (-48, -25), (58, 13), (55, -19)] {
+    answer(tab, x, y)
+    expect text_of(tab, "h2") == "Razor sharp! Dead on."
+    tab.click(css("footer button"))
+  }
+
+  expect text_of(tab, "h2") == rank and text_of(tab, ".total") == "{total} of 50 points"
+}
+
 test "the result is copied with a link to the same game" {
   tab = play_through()
   tab.click("Copy result")

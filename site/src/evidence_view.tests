@@ -70,6 +70,8 @@ test "the slots appear one by one, until the player picks a step" {
 
   tab.click("At first 31,417")
   expect tab.count(css(".band")) == 0 and tab.count(css(".lure")) == 0
+  expect text_of(tab, "figcaption")
+    == "Before you look through a slot, any arrow on the dial could be the true one."
 }
 
 test "the slot that misled the player most is named, and marked on the diagram" {
@@ -136,6 +138,20 @@ test "an arrow that ends beyond the suggestion is said to have been drawn past i
   )
   expect text_of(blame_in_game_7(x, y), ".blame")
     == "Slot C misled you most. It suggested 62 mm/s at 350°, and drew you {how_far}."
+}
+
+test "an arrow that was drawn past a suggestion has a thread back to it, and the bill agrees" {
+  tab = blame_in_game_7(-40, -78)
+  expect numbers_in(tab, ".lure.ink-2 path", "d") == [-40.0, -78.0, -11.0, -61.0]
+  expect tab.count(css(".gap")) == 0
+
+  for _ in 0..4 {
+    tab.click("Next window")
+    answer(tab, 30, -40)
+  }
+
+  tab.click("See your bill")
+  expect tab.texts(css("tbody tr"))[0] == "A quick trim Slot C 83 0 0 0"
 }
 
 // Whether the triangle of the three tips has a blunt corner at the suggestion's, by Pythagoras.

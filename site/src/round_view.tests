@@ -30,6 +30,21 @@ test "the verdict gives both motions, the miss and the sum" {
   expect text_of(tab, ".score") == "Score 6"
 }
 
+// Game 7's first sheet slides at (32, -36).
+test "the verdict's words change just where the aim does" {
+  (right, verdict, score) = each(
+    (46, "A close shave. 14 mm/s out.", 8),
+    (47, "Tidy enough. 15 mm/s out.", 7),
+    (56, "Tidy enough. 24 mm/s out.", 6),
+    (57, "A bit ragged. 25 mm/s out.", 5),
+    (71, "A bit ragged. 39 mm/s out.", 3),
+    (72, "Fleeced! 40 mm/s out.", 2),
+  )
+  tab = open_game(number: 7)
+  answer(tab, right, -36)
+  expect text_of(tab, "h2") == verdict and text_of(tab, ".score") == "Score {score}"
+}
+
 test "the next window starts afresh, with its board down" {
   tab = open_game()
   buy(tab, "A")

@@ -96,6 +96,37 @@ test "the bars lie along the stripes, 60 apart, and cross at the speed that the 
   expect tab.attribute(css(".bars"), "d") == tab.attribute(css(".face"), "d")
 }
 
+test "the line under the dial says what studying needs" {
+  tab = open_game(number: 7)
+  expect text_of(tab, ".studying") == "Press an open slot to study it"
+  study(tab, "C")
+  expect text_of(tab, ".studying") == "Slot C needs an arrow"
+}
+
+fn stays_still(tab: BrowserTab, selector: Str, attribute: Str) -> Bool {
+  before = numbers_in(tab, selector, attribute)
+  wait(500ms)
+  numbers_in(tab, selector, attribute) == before
+}
+
+test "Pause holds the bars and the lights as the arrow changes, but not the next window" {
+  tab = open_game(number: 7)
+  study(tab, "C")
+  set_arrow(tab, 20, -40)
+  expect not stays_still(tab, "#bars", "patternTransform")
+  tab.click("Pause")
+  set_arrow(tab, 50, 0)
+  expect text_of(tab, ".studying") == "Slot C at 25 mm/s"
+  expect stays_still(tab, "#bars", "patternTransform")
+  study(tab, "C")
+  expect stays_still(tab, "#lights", "patternTransform")
+
+  tab.click("Lift the board")
+  wait(1.5s)
+  tab.click("Next window")
+  expect tab.is_visible("Pause") and not stays_still(tab, ".sheet", "transform")
+}
+
 test "the answer ends the studying, and nothing can be studied with the board lowered again" {
   tab = open_game(number: 7)
   study(tab, "C")

@@ -150,6 +150,20 @@ test "chalking the same speed again isn't a step, even with another arrow" {
   expect undo(tab) == "50 mm/s at 90°" and chalk_lines(tab) == [b_at_47, c_at_45]
 }
 
+test "a line that was chalked twice at one speed is put back with the later arrow" {
+  tab = open_game(number: 7)
+  for (x, y) in [(20, -40), (90, 0)] {
+    drag_and_chalk(tab, "C", x, y)
+    expect chalk_lines(tab) == [c_at_45]
+  }
+
+  rub_out(tab, "C")
+  expect undo(tab) == "90 mm/s at 90°" and chalk_lines(tab) == [c_at_45]
+  expect tab.stored(:unsent, "diary")
+    == `{"games":[[7,[{"chalk":[2,{"x":20,"y":-40}]},{"chalk":[2,{"x":90,"y":0}]},`
+      + `{"rub_out":2},{"chalk":[2,{"x":90,"y":0}]}]]]}`
+}
+
 test "undoing a line leaves the studying, the focus and a slot bought since, and the † stays" {
   (letter, caption) = each(("C", "Slot C at 45 mm/s"), ("B", "Slot B at 32 mm/s"))
   tab = open_game(number: 7)
