@@ -92,15 +92,22 @@ async function runChromium({ profile, address, zoom, flags }, work) {
   }
 }
 
+// The files in in_page/ run in each page, before the game does, and add their functions to its
+// `probe`. They're joined in one block, so each can use the helpers of those before it.
+async function probeSource() {
+  const parts = await Promise.all(["clock", "controls", "layout", "pixels", "faults"]
+    .map(name => readFile(new URL(`in_page/${name}.js`, import.meta.url), "utf8")))
+  return `window.probe = {}; {\n${parts.join("\n")}}`
+}
+
 async function openTab(browser, address, zoom) {
   const { targetId } = await browser.send("Target.createTarget", { url: "about:blank" })
   const { sessionId } = await browser.send("Target.attachToTarget", { targetId, flatten: true })
   const send = (method, params) => browser.send(method, params, sessionId)
-  const source = await readFile(new URL("in_page.js", import.meta.url), "utf8")
   await send("Page.enable")
-  await send("Page.addScriptToEvaluateOnNewDocument", { source })
+  await send("Page.addScriptToEvaluateOnNewDocument", { source: await probeSource() })
 
-  // Calls one of the functions in in_page.js.
+  // Calls one of the probe's functions.
   async function call(name, ...values) {
     const expression = `probe.${name}(...${JSON.stringify(values)})`
     const { result, exceptionDetails } =
