@@ -4,6 +4,7 @@
 import { deepEqual } from "node:assert/strict"
 import { test } from "node:test"
 import { withTab } from "./support/chromium.mjs"
+import { liftBoard } from "./support/playing.mjs"
 
 const press = (tab, point) => tab.mouse("mousePressed", "#dial", point, { isHeld: true })
 const move = (tab, point, isHeld) => tab.mouse("mouseMoved", "#dial", point, { isHeld })
@@ -18,7 +19,7 @@ test("the mouse doesn't take the arrow with it on the way to Lift the board", ()
   await press(tab, [0, 0])
   await move(tab, [32, -36], true)
   await move(tab, [60, 70], false)
-  await tab.call("click", "Lift the board")
+  await liftBoard(tab)
   deepEqual(await tab.call("labels", "h2"), ["Razor sharp! Dead on."])
 }))
 

@@ -3,15 +3,16 @@
 import { describe, test } from "node:test"
 import { withTab } from "./support/chromium.mjs"
 import { doubledPresses } from "./support/doubled_presses.mjs"
+import { moveArrow } from "./support/playing.mjs"
 
 async function chalkDoubled(tab, isFinger) {
   const { double } = doubledPresses(tab, isFinger)
 
   await tab.visit("/?game=7")
-  await tab.call("pressOnDial", "ArrowRight", 6)
+  await moveArrow(tab, [30, 0])
   for (const label of ["Open slot A for 1 point", "Study slot A", "Study slot A"]) await double(label)
   for (const label of ["Study slot C", "Chalk it", "Study slot B", "Chalk it"]) await double(label)
-  await tab.call("pressOnDial", "ArrowUp", 2)
+  await moveArrow(tab, [0, -10])
   for (const label of ["Aim at my chalk", "Study slot B", "Rub out"]) await double(label)
 }
 

@@ -4,36 +4,25 @@ import { deepEqual, equal } from "node:assert/strict"
 import { describe, test } from "node:test"
 import { setTimeout as sleep } from "node:timers/promises"
 import { withSittings, withTab } from "./support/chromium.mjs"
-
-const standing = async tab => (await tab.call("labels", ".score, .slot.open, .eyebrow")).join(" | ")
+import { answer, buy, chalk, goOn, goodArrow, liftBoard, moveArrow, standing, study } from "./support/playing.mjs"
 
 async function standingOf(tab, game) {
   await tab.visit(`/?game=${game}`)
   return standing(tab)
 }
 
-const buyA = tab => tab.call("click", "Open slot A for 1 point")
-
-async function aim(tab) {
-  await tab.call("pressOnDial", "ArrowRight", 6)
-  await tab.call("pressOnDial", "ArrowUp", 8)
-}
-
-async function answer(tab) {
-  await aim(tab)
-  await tab.call("click", "Lift the board")
-}
-
-const goOn = tab => tab.call("click", "Next window")
-
 // Chromium has written game 8 to localStorage's file by the time that it's killed, but not game 7.
 async function playUntilKilled(tab) {
   await tab.visit("/?game=8")
-  await tab.call("click", "Open slot B for 1 point")
+  await buy(tab, "B")
   await sleep(6000)
   await tab.visit("/?game=7")
-  for (const move of [buyA, answer, goOn, buyA, answer, goOn]) await move(tab)
-  equal(await standing(tab), "Score 8 | A | H | Window 3 of 5")
+  for (let window = 1; window <= 2; window++) {
+    await buy(tab, "A")
+    await answer(tab, goodArrow)
+    await goOn(tab)
+  }
+  equal(await standing(tab), "Score 8 | A | H | Window 3 of 5 | The parting")
   await sleep(3000)
 }
 
@@ -55,29 +44,31 @@ describe("after the browser is killed, a press as soon as the board is drawn", {
   for (const slowness of [1, 6]) {
     test(`loses nothing in other games, at 1/${slowness} speed`, () => withSittings({}, [playUntilKilled, async tab => {
       await pressOnSight(tab, 10, "A", slowness)
-      equal(await standingOf(tab, 7), "Score 8 | A | H | Window 3 of 5")
-      equal(await standingOf(tab, 8), "Score −1 | A | B | D | E | Window 1 of 5")
+      equal(await standingOf(tab, 7), "Score 8 | A | H | Window 3 of 5 | The parting")
+      equal(await standingOf(tab, 8), "Score −1 | A | B | D | E | Window 1 of 5 | A quick trim")
     }]))
 
     test(`counts in the latest window, at 1/${slowness} speed`, () => withSittings({}, [playUntilKilled, async tab => {
       await pressOnSight(tab, 7, "D", slowness)
-      equal(await standing(tab), "Score 7 | A | D | H | Window 3 of 5")
-      equal(await standingOf(tab, 7), "Score 7 | A | D | H | Window 3 of 5")
+      equal(await standing(tab), "Score 7 | A | D | H | Window 3 of 5 | The parting")
+      equal(await standingOf(tab, 7), "Score 7 | A | D | H | Window 3 of 5 | The parting")
     }]))
   }
 })
 
-const studyA = tab => tab.call("click", "Study slot A")
-const chalkIt = tab => tab.call("click", "Chalk it")
-const arrow = { x: 30, y: -40 }
+const buyA = tab => buy(tab, "A")
+const aim = tab => moveArrow(tab, goodArrow)
+const studyA = tab => study(tab, "A")
+const chalkA = tab => chalk(tab, "A")
+const arrow = { x: goodArrow[0], y: goodArrow[1] }
 
 // Each kind of move, with the moves that it needs first, and the steps that lead up to its button.
 const kinds = [
   { label: "Open slot A for 1 point", needs: [], steps: [], move: { buy: 0 } },
   { label: "Chalk it", needs: [buyA], steps: [aim, studyA], move: { chalk: [0, arrow] } },
-  { label: "Rub out", needs: [buyA, aim, studyA, chalkIt], steps: [studyA], move: { rub_out: 0 } },
+  { label: "Rub out", needs: [buyA, aim, chalkA], steps: [studyA], move: { rub_out: 0 } },
   { label: "Lift the board", needs: [], steps: [aim], move: { answer: arrow } },
-  { label: "Next window", needs: [answer], steps: [], move: "go_on" },
+  { label: "Next window", needs: [aim, liftBoard], steps: [], move: "go_on" },
 ]
 
 async function savedMoves(tab) {
@@ -95,7 +86,7 @@ async function moveAfterCrash(tab, game, { label, needs, steps, move }) {
   const onDisk = await tab.call("localTexts")
 
   await tab.visit("/?game=7")
-  if ((await tab.call("labels", "#dial")).length > 0) await answer(tab)
+  if ((await tab.call("labels", "#dial")).length > 0) await answer(tab, goodArrow)
   await perform([goOn, ...needs])
   await sleep(3000)
   const saved = await savedMoves(tab)

@@ -4,23 +4,26 @@ import { ok } from "node:assert/strict"
 import { describe, test } from "node:test"
 import { withTab } from "./support/chromium.mjs"
 import { doubledPresses } from "./support/doubled_presses.mjs"
+import {
+  chalk, finishGame, liftBoard, moveArrow, openSlots, showLastStep, straightUp, study,
+} from "./support/playing.mjs"
 
 // A press may change a game for good, so each button gets a game of its own.
 let latestGame = 5000
 
 async function aiming(tab) {
   await tab.visit(`/?game=${++latestGame}`)
-  await tab.call("pressOnDial", "ArrowUp", 8)
-  const [first, second] = await tab.call("labels", ".study")
-  for (const label of [first, "Chalk it", second, "Chalk it", first]) await tab.call("click", label)
-  await tab.call("pressOnDial", "ArrowLeft", 8)
+  await moveArrow(tab, straightUp)
+  const [first, second] = await openSlots(tab)
+  for (const letter of [first, second]) await chalk(tab, letter)
+  await study(tab, first)
+  await moveArrow(tab, [-40, 0])
 }
 
-// Picking a step stops the replay.
 async function diagram(tab) {
   await aiming(tab)
-  await tab.call("click", "Lift the board")
-  await tab.call("click", (await tab.call("labels", ".step")).at(-1))
+  await liftBoard(tab)
+  await showLastStep(tab)
   await tab.call("middleOf", "Next window")
 }
 
@@ -31,7 +34,7 @@ async function help(tab) {
 
 async function bill(tab) {
   await tab.visit("/?game=7")
-  await tab.call("finishGame")
+  await finishGame(tab)
 }
 
 async function notice(tab) {

@@ -4,6 +4,7 @@
 import { deepEqual, ok } from "node:assert/strict"
 import { describe, test } from "node:test"
 import { withTab } from "./support/chromium.mjs"
+import { buyAll, chalkAll, liftBoard, moveArrow } from "./support/playing.mjs"
 
 // These are first windows, with their stripes' angles from slot A to slot I.
 const windows = [
@@ -24,17 +25,13 @@ function pointsThatFit(motion, angles, pixel) {
   }))
 }
 
-async function chalkAndAnswer(tab, { game, motion: [x, y], screen }) {
+async function chalkAndAnswer(tab, { game, motion, screen }) {
   await tab.resize(...screen)
   await tab.visit(`/?game=${game}`)
-  for (const price of await tab.call("labels", ".price")) await tab.call("click", price)
-  await tab.call("pressOnDial", x < 0 ? "ArrowLeft" : "ArrowRight", Math.round(Math.abs(x) / 5))
-  await tab.call("pressOnDial", y < 0 ? "ArrowUp" : "ArrowDown", Math.round(Math.abs(y) / 5))
-  for (const slot of await tab.call("labels", ".study")) {
-    await tab.call("click", slot)
-    await tab.call("click", "Chalk it")
-  }
-  await tab.call("click", "Lift the board")
+  await buyAll(tab)
+  await moveArrow(tab, motion)
+  await chalkAll(tab)
+  await liftBoard(tab)
 }
 
 async function lookAtEachStep(tab, window) {

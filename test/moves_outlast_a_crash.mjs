@@ -4,52 +4,39 @@ import { equal } from "node:assert/strict"
 import { test } from "node:test"
 import { setTimeout as sleep } from "node:timers/promises"
 import { withSittings } from "./support/chromium.mjs"
+import { answer, buy, chalk, goOn, goodArrow, moveArrow, rubOut, standing, straightUp } from "./support/playing.mjs"
 
-const standing = async tab => (await tab.call("labels", ".score, .slot.open, h2, #dial .chalk-letter")).join(" | ")
-
-const expectStanding = async (tab, expected) => equal(await standing(tab), expected)
-
-async function answer(tab) {
-  await tab.call("pressOnDial", "ArrowRight", 6)
-  await tab.call("pressOnDial", "ArrowUp", 8)
-  await tab.call("click", "Lift the board")
-}
-
-async function chalk(tab) {
-  await tab.call("pressOnDial", "ArrowUp", 8)
-  await tab.call("click", "Study slot C")
-  await tab.call("click", "Chalk it")
-}
-
-async function rubOut(tab) {
-  await tab.call("click", "Study slot C")
-  await tab.call("click", "Rub out")
+async function aimAndChalk(tab) {
+  await moveArrow(tab, straightUp)
+  await chalk(tab, "C")
 }
 
 async function rubOutAndUndo(tab) {
-  await rubOut(tab)
+  await rubOut(tab, "C")
   await tab.call("click", "Undo")
 }
 
+const afterBuying = "Score −1 | B | C | E | F | Window 1 of 5 | A quick trim"
+
 const moves = [
-  [tab => tab.call("click", "Open slot E for 1 point"), "Score −1 | B | C | E | F | A quick trim"],
-  [chalk, "Score −1 | B | C | E | F | A quick trim | C"],
-  [rubOutAndUndo, "Score −1 | B | C | E | F | A quick trim | C"],
-  [rubOut, "Score −1 | B | C | E | F | A quick trim"],
-  [answer, "Score 9 | B | C | E | F | Razor sharp! 4 mm/s out."],
-  [tab => tab.call("click", "Next window"), "Score 9 | E | H | Short back and sides"],
+  [tab => buy(tab, "E"), afterBuying],
+  [aimAndChalk, `${afterBuying} | C`],
+  [rubOutAndUndo, `${afterBuying} | C`],
+  [tab => rubOut(tab, "C"), afterBuying],
+  [tab => answer(tab, goodArrow), "Score 9 | B | C | E | F | Window 1 of 5 · A quick trim | Razor sharp! 4 mm/s out."],
+  [goOn, "Score 9 | E | H | Window 2 of 5 | Short back and sides"],
 ]
 
 // Each sitting finds the last one's move, and makes the next. Left to itself, Chromium writes
 // localStorage to disk no sooner than five seconds later.
 const sitting = at => async tab => {
   await tab.visit("/?game=7")
-  if (at > 0) await expectStanding(tab, moves[at - 1][1])
+  if (at > 0) equal(await standing(tab), moves[at - 1][1])
   if (at === moves.length) return
 
   const [move, after] = moves[at]
   await move(tab)
-  await expectStanding(tab, after)
+  equal(await standing(tab), after)
   await sleep(3000)
 }
 

@@ -4,6 +4,7 @@ import { deepEqual, ok } from "node:assert/strict"
 import { describe, test } from "node:test"
 import { setTimeout as sleep } from "node:timers/promises"
 import { withTab } from "./support/chromium.mjs"
+import { finishGame } from "./support/playing.mjs"
 import { screens } from "./support/screens.mjs"
 
 // A link this long, whose folder's name is one letter over and over.
@@ -14,7 +15,7 @@ function pathOf(tab, length, letter) {
 
 async function openBill(tab, path) {
   await tab.visit(path)
-  await tab.call("finishGame")
+  await finishGame(tab)
   await tab.call("refuseClipboard")
 }
 
@@ -71,7 +72,7 @@ describe("every notice is wholly in sight on every screen, however often the cop
       deepEqual(await screensThatHideIt(tab), [])
 
       await tab.call("click", "Play another game")
-      await tab.call("finishGame")
+      await finishGame(tab)
       for (let tries = 0; tries < 4; tries++) await tab.call("click", "Copy result")
       deepEqual(await screensThatHideIt(tab), [])
 

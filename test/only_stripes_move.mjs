@@ -3,6 +3,7 @@
 import { equal } from "node:assert/strict"
 import { test } from "node:test"
 import { withTab } from "./support/chromium.mjs"
+import { answer, buy, goOn, goodArrow } from "./support/playing.mjs"
 
 function watchForTwoSeconds(tab) {
   return tab.changes(".window", [0, 500, 500, 500, 500].map(ms => () => tab.call("wait", ms)))
@@ -21,17 +22,15 @@ for (const [width, height] of screens) {
 test("only the open slots change after buying one, and in the next window", () => withTab({}, async tab => {
   await tab.resize(412, 850)
   await tab.visit("/?game=7")
-  await tab.call("click", "Open slot E for 1 point")
+  await buy(tab, "E")
   equal(await watchForTwoSeconds(tab), "B C E F")
 
-  await tab.call("pressOnDial", "ArrowRight", 6)
-  await tab.call("pressOnDial", "ArrowUp", 8)
-  await tab.call("click", "Lift the board")
+  await answer(tab, goodArrow)
   await tab.call("wait", 1500)
   equal(await watchForTwoSeconds(tab), "elsewhere")
 
   await tab.call("click", "Lower the board and look again")
   await tab.call("wait", 1500)
-  await tab.call("click", "Next window")
+  await goOn(tab)
   equal(await watchForTwoSeconds(tab), "E H")
 }))

@@ -4,6 +4,9 @@
 import { deepEqual, ok } from "node:assert/strict"
 import { describe, test } from "node:test"
 import { withTab } from "./support/chromium.mjs"
+import {
+  answer, buyAll, chalkAll, goOn, liftBoard, moveArrow, showLastStep, straightUp, study, visitOtherThanToday,
+} from "./support/playing.mjs"
 import { screens } from "./support/screens.mjs"
 
 async function faultsOf(tab, { inSight, leastWidths }) {
@@ -27,26 +30,20 @@ const aiming = {
 
 // The score is at its widest, since every slot is bought and the arrows are poor.
 async function playTo(tab, window) {
-  await tab.visit("/?game=7")
-  if ((await tab.call("labels", ".today")).length === 0) await tab.visit("/?game=8")
+  await visitOtherThanToday(tab, 7)
   for (let at = 1; ; at++) {
-    for (const price of await tab.call("labels", ".price")) await tab.call("click", price)
+    await buyAll(tab)
     if (at === window) return
-    await tab.call("pressOnDial", "ArrowLeft", 20)
-    await tab.call("click", "Lift the board")
-    await tab.call("click", "Next window")
+    await answer(tab, [-100, 0])
+    await goOn(tab)
   }
 }
 
 // The studied speed is at its longest, since the arrow is turned to send the stripes backward.
 async function chalkAllNine(tab) {
-  const slots = await tab.call("labels", ".study")
-  for (const slot of slots) {
-    await tab.call("click", slot)
-    await tab.call("click", "Chalk it")
-  }
-  await tab.call("click", slots[2])
-  if (!await isBackward(tab)) await tab.call("pressOnDial", "ArrowRight", 40)
+  await chalkAll(tab)
+  await study(tab, "C")
+  if (!await isBackward(tab)) await moveArrow(tab, [200, 0])
   ok(await isBackward(tab) && (await tab.call("labels", ".chalk-letter")).length === 9)
 }
 
@@ -65,13 +62,13 @@ async function measureWindow(tab, window) {
   const share = screens.filter((_, i) => i % 5 === window - 1)
   await playTo(tab, window)
   await onEach(screens, "with no arrow", () => faultsOf(tab, aiming))
-  await tab.call("pressOnDial", "ArrowLeft", 20)
+  await moveArrow(tab, [-100, 0])
   await onEach(share, "with an arrow", () => faultsOf(tab, aiming))
   await chalkAllNine(tab)
   await onEach(share, "studying, with nine lines", () => faultsOf(tab, aiming))
 
-  await tab.call("click", "Lift the board")
-  await tab.call("click", (await tab.call("labels", ".step")).at(-1))
+  await liftBoard(tab)
+  await showLastStep(tab)
   await onEach(share, "raising the board again", async () => {
     await tab.call("click", "Lower the board and look again")
     await tab.call("scrollToEnd")
@@ -94,8 +91,7 @@ describe("a round fits any screen from 320 by 550, or from 568 by 320", { concur
 test("the board is in sight when a reload lifts it again", () => withTab({}, async tab => {
   await tab.resize(568, 320)
   await tab.visit("/?game=7")
-  await tab.call("pressOnDial", "ArrowUp", 8)
-  await tab.call("click", "Lift the board")
+  await answer(tab, straightUp)
   await tab.call("scrollToEnd")
   ok(!await tab.call("isInSight", ".glass"))
   await tab.reload()

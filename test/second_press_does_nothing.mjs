@@ -4,6 +4,7 @@
 import { describe, test } from "node:test"
 import { withTab } from "./support/chromium.mjs"
 import { doubledPresses } from "./support/doubled_presses.mjs"
+import { moveArrow, straightUp, visitOtherThanToday } from "./support/playing.mjs"
 
 const screens = [[320, 550], [568, 320], [844, 390], [1366, 650]]
 
@@ -16,15 +17,13 @@ async function playDoubled(tab, isFinger) {
   await tab.call("click", "How it works")
   await pressTwice("outside the help", await tab.call("besideHelp"))
   for (const next of [...Array(4).fill("Next window"), "See your bill"]) {
-    await tab.call("pressOnDial", "ArrowUp", 8)
+    await moveArrow(tab, straightUp)
     await double("Lift the board")
     await double(next)
   }
   await double("Play another game")
 
-  // One of these two isn't today's.
-  await tab.visit("/?game=1")
-  if ((await tab.call("labels", ".today")).length === 0) await tab.visit("/?game=2")
+  await visitOtherThanToday(tab, 1)
   await double("Play today's game")
 }
 

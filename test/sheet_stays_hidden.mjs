@@ -7,6 +7,7 @@ import { deepEqual } from "node:assert/strict"
 import { hash } from "node:crypto"
 import { describe, test } from "node:test"
 import { withTab } from "./support/chromium.mjs"
+import { liftBoard, moveArrow, openSlots, straightUp } from "./support/playing.mjs"
 
 const zooms = [5, 1.75, 1.1, 1, 0.9, 0.67, 0.25]
 
@@ -41,15 +42,15 @@ async function playAWindow(tab, zoom) {
     if (between(1, 3) === 1) await tab.call("click", price)
   }
 
-  const openSlots = (await tab.call("labels", ".slot.open")).join(" ")
+  const open = (await openSlots(tab)).join(" ")
   await tab.call("wait", between(0, 2000))
-  await look("before the answer", ".window", ".sheet", openSlots)
+  await look("before the answer", ".window", ".sheet", open)
 
   // A moving board passes over the seams, so the sheet shows below it but not in any slot. Fades
   // are held, since a shutter that took any time to close would let the first seam through.
-  await tab.call("pressOnDial", "ArrowUp", 8)
+  await moveArrow(tab, straightUp)
   await tab.call("holdFades", true)
-  await tab.call("click", "Lift the board")
+  await liftBoard(tab)
   await tab.call("wait", between(100, 500))
   await look("as the board rises", ".window", ".sheet", "elsewhere")
   await tab.call("holdFades", false)
@@ -59,7 +60,7 @@ async function playAWindow(tab, zoom) {
   await tab.call("wait", between(600, 1000))
   await look("as the board comes down", ".window", ".sheet", "elsewhere")
   await tab.call("wait", 500)
-  await look("lowered again", ".window", ".sheet", openSlots)
+  await look("lowered again", ".window", ".sheet", open)
 
   await tab.call("click", "How it works")
   await look("in the help", "dialog figure svg", ".ribbon", "slots")

@@ -5,6 +5,7 @@ import { deepEqual, equal, ok } from "node:assert/strict"
 import { describe, test } from "node:test"
 import { withTab } from "./support/chromium.mjs"
 import { endlessStripes } from "./support/endless_stripes.mjs"
+import { buyAll, liftBoard, moveArrow, openSlots, straightUp, study } from "./support/playing.mjs"
 
 // These are first windows, with their stripes' angles from slot A to slot I. In games 241 and 5651,
 // a level slot and an upright one come within 1 mm of the seams, which is as near as any can.
@@ -28,7 +29,7 @@ async function modelOf(tab, { rim, stripes, ink, cloth, motion, across }) {
 // A slot's stripes have to be in the ink of its own letter's disc.
 async function modelsOfOpenSlots(tab, { motion, angles }) {
   const cloth = await tab.call("style", ".sheet .cloth", "fill"), models = new Map()
-  for (const letter of await tab.call("labels", ".slot.open")) {
+  for (const letter of await openSlots(tab)) {
     const place = "ABCDEFGHI".indexOf(letter), slot = `.slot.ink-${place}`
     const ink = await tab.call("style", `${slot} .tag circle`, "fill")
     const parts = { rim: `${slot} .rim`, stripes: `.patch.ink-${place} .stripes` }
@@ -76,16 +77,16 @@ async function watchWindow(tab, window) {
   await tab.call("addStyle", noRims)
   equal(await watch([0], []), 3)
 
-  for (const price of await tab.call("labels", ".price")) await tab.call("click", price)
+  await buyAll(tab)
   equal(await watch([0, 250, 500, 750, 1000, 1250], [stroke, 2 * stroke]), 9)
 
   // The bars of a slot that's being studied have to stay off all nine.
-  await tab.call("pressOnDial", "ArrowUp", 8)
-  await tab.call("click", "Study slot E")
+  await moveArrow(tab, straightUp)
+  await study(tab, "E")
   equal((await tab.call("labels", ".bars")).length, 1)
   equal(await watch([now + 100, now + 600], []), 9)
 
-  await tab.call("click", "Lift the board")
+  await liftBoard(tab)
   await waitUntil(now + 1500)
   await tab.call("click", "Lower the board and look again")
   await waitUntil(now + 1100)

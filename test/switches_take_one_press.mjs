@@ -4,10 +4,11 @@ import { equal } from "node:assert/strict"
 import { describe, test } from "node:test"
 import { setTimeout as sleep } from "node:timers/promises"
 import { withTab } from "./support/chromium.mjs"
+import { answer, straightUp, textOf } from "./support/playing.mjs"
 
 async function shown(tab, selector) {
   await tab.call("wait", 1500)
-  return (await tab.call("labels", selector)).join(" | ")
+  return textOf(tab, selector)
 }
 
 // To the page, the presses are `gap` ms apart, however slow this machine is. The browser counts the
@@ -29,8 +30,7 @@ async function switchEach(tab, isFinger) {
   await double("Play")
   equal(await shown(tab, ".pause"), "Pause")
 
-  await tab.call("pressOnDial", "ArrowUp", 8)
-  await tab.call("click", "Lift the board")
+  await answer(tab, straightUp)
   equal(await shown(tab, ".glass > svg"), "The whole sheet slides at 48 mm/s at 42°")
   await double("Lower the board and look again")
   equal(await shown(tab, ".glass > svg"), "Stripes slide behind slots B, C, F")

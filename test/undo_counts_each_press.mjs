@@ -4,6 +4,7 @@
 import { deepEqual } from "node:assert/strict"
 import { describe, test } from "node:test"
 import { withTab } from "./support/chromium.mjs"
+import { chalk, moveArrow } from "./support/playing.mjs"
 
 async function shown(tab) {
   await tab.call("wait", 1)
@@ -12,10 +13,9 @@ async function shown(tab) {
 
 async function undoQuickly(tab, isFinger) {
   await tab.visit("/?game=7")
-  for (const slot of ["Study slot C", "Study slot B"]) {
-    await tab.call("pressOnDial", "ArrowRight", 6)
-    await tab.call("click", slot)
-    await tab.call("click", "Chalk it")
+  for (const letter of ["C", "B"]) {
+    await moveArrow(tab, [30, 0])
+    await chalk(tab, letter)
   }
 
   const undo = await tab.call("middleOf", "Undo"), start = Date.now()

@@ -36,13 +36,4 @@ Object.assign(probe, {
     }
     await settle()
   },
-
-  // Plays any windows that are left.
-  async finishGame() {
-    while (!all(".bill")[0]) {
-      await probe.pressOnDial("ArrowUp", 8)
-      await probe.click("Lift the board")
-      await probe.click(labelOf(all(".paper .primary")[0]))
-    }
-  },
 })
