@@ -88,7 +88,7 @@ A rule is proved only where it says so below. All of the proofs share three gaps
 - test/fitting_area_shows.mjs reads the area's pixels after each of nine chalked slots, in three windows. They include game 1's first.
 
 **Until the answer, pressing an open slot studies it.** Pressing it again stops, a double click is one press, and buying a slot changes nothing about it. With an arrow, the lights become bars, 60 mm apart, which lie along that slot's stripes and cross at the speed that the arrow would give them. The dial shows that as a whole speed, and a dashed line through the arrow's tip. Studying isn't a move, so it isn't saved.
-- Page tests read the bars and the line back, and test/slots_show_only_stripes.mjs finds no bar in any slot. test/chalk_takes_one_press.mjs doubles each press, by mouse and by finger.
+- Page tests read the bars and the line back, and test/slots_show_only_stripes.mjs finds no bar in any slot. test/double_press_through_chalking.mjs doubles each press, by mouse and by finger.
 
 **Only an open slot can be chalked, and chalk is free.** "Chalk it" keeps the studied speed as the slot's line, in place of any that it had, and "Rub out" removes it. Both are moves, which end the studying and leave the arrow alone. Chalk never opens a slot or changes the score, and it can't change after the answer. The diagram then draws each line at its slot's step, and says what "Aim at my chalk" was worth. A window that ever had chalk gets a † on the bill and in the copied result.
 - Proved: until the answer, chalking an open slot gives it the whole speed that the arrow would give its stripes, and rubbing out removes that. Neither changes another line, opens a slot or changes the score. No other move changes chalk, a shut slot never has any, and none changes after the answer.
@@ -106,7 +106,7 @@ A rule is proved only where it says so below. All of the proofs share three gaps
 - A new window, a reload, or another tab's move in this game leaves nothing to undo. A drag that's still under way when that move comes is a step of its own, after it.
 - Proved: undoing a drag, a run of keys or "Aim at my chalk" gives the arrow from just before it, and changes nothing else. Undoing a change to a line puts that line back, and changes no other line, nor the arrow or the score. The same holds for each earlier step in turn.
 - Proved: what leaves the arrow or the lines as they were isn't a step, and nor is a drag that the browser cancels. An undo never buys a slot or answers.
-- Only tested: that the dial, the buttons and the keys report each step, that an undo's move is played, and that the steps are forgotten when they should be. draft.tests compares random steps and undos with a plain list of all that was in sight before each. test/undo_counts_each_press.mjs presses "Undo" five times in quick succession, by mouse and by finger.
+- Only tested: that the dial, the buttons and the keys report each step, that an undo's move is played, and that the steps are forgotten when they should be. draft.tests compares random steps and undos with a plain list of all that was in sight before each. test/double_press_exceptions.mjs presses "Undo" five times in quick succession, by mouse and by finger.
 
 **After an undo, a reload shows the same lines and the same score.** A line is put back by chalking it again or rubbing it out, which is saved as any chalk is. So undoing needs no new kind of move. In a tab that has fallen behind, "Undo" only catches up. A reload can differ if the save has failed.
 - Page tests reload after an undo, including in a tab that has fallen behind, and test/moves_outlast_a_crash.mjs kills the browser after one.
@@ -125,8 +125,8 @@ A rule is proved only where it says so below. All of the proofs share three gaps
 - Page tests reload after midnight, for each way that a game can come by a move, and leave a page open for two midnights.
 
 **A double click or tap is one press, on every button but "Undo",** where both halves count. Presses that begin more than half a second apart are two, and so are two presses of a key, or two clicks that the browser doesn't count as a double one. Nor does the second half do anything to what the first half put under it. The dial takes no press within half a second and 40 pixels of a click on a button, a link or the help's backdrop.
-- test/every_button_takes_one_press.mjs finds the buttons on each screen, and doubles a press on each, by mouse and by finger. test/switches_take_one_press.mjs tries both sides of the half second, and the Enter key.
-- test/second_press_does_nothing.mjs plays a whole game with each such press doubled, by mouse and by finger, on four screens.
+- test/double_press_on_every_button.mjs finds the buttons on each screen, and doubles a press on each, by mouse and by finger. test/double_press_exceptions.mjs tries both sides of the half second, and the Enter key.
+- test/double_press_through_a_game.mjs plays a whole game with each such press doubled, by mouse and by finger, on four screens.
 
 **A number always deals the same game.** Saved moves and shared links depend on that.
 - Only tested: game.tests has a digest of all five windows of all 9,999 games. If it fails, a change has altered old games. It runs as native code, and test/deals_match_in_javascript.sh runs it again as the page does.

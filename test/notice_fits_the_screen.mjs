@@ -2,8 +2,8 @@
 // If the browser won't copy the result, a notice gives the link. A page test can't refuse the clipboard.
 import { deepEqual, ok } from "node:assert/strict"
 import { describe, test } from "node:test"
-import { setTimeout as sleep } from "node:timers/promises"
 import { withTab } from "./support/chromium.mjs"
+import { waitOutDoublePress } from "./support/double_presses.mjs"
 import { finishGame } from "./support/playing.mjs"
 import { screens } from "./support/screens.mjs"
 
@@ -20,7 +20,7 @@ async function openBill(tab, path) {
 }
 
 async function tap(tab, label) {
-  await sleep(600)  // So that it isn't taken for the rest of a double tap.
+  await waitOutDoublePress()
   await tab.press(await tab.call("middleOf", label), { isFinger: true, time: Date.now() })
   await tab.call("wait", 1)
 }

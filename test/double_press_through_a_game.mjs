@@ -1,21 +1,20 @@
 #!/usr/bin/env node
-// Plays a whole game with every press doubled. A page test can't look between the halves of a double
-// click, or send a double tap.
-import { describe, test } from "node:test"
-import { withTab } from "./support/chromium.mjs"
-import { doubledPresses } from "./support/doubled_presses.mjs"
+// Plays a whole game, and doubles each press that brings another screen. Its second half then lands on
+// something new, such as the dial, a slot or text.
+import { describe } from "node:test"
+import { byMouseAndFinger, expectOnePress, testOn } from "./support/double_presses.mjs"
 import { moveArrow, straightUp, visitOtherThanToday } from "./support/playing.mjs"
 
 const screens = [[320, 550], [568, 320], [844, 390], [1366, 650]]
 
 async function playDoubled(tab, isFinger) {
-  const { double, pressTwice } = doubledPresses(tab, isFinger)
+  const double = (label, point) => expectOnePress(tab, isFinger, label, point)
 
   await tab.visit("/?game=7")
   await double("How it works")
   await double("Back to the window")
   await tab.call("click", "How it works")
-  await pressTwice("outside the help", await tab.call("besideHelp"))
+  await double("outside the help", await tab.call("besideHelp"))
   for (const next of [...Array(4).fill("Next window"), "See your bill"]) {
     await moveArrow(tab, straightUp)
     await double("Lift the board")
@@ -28,12 +27,5 @@ async function playDoubled(tab, isFinger) {
 }
 
 describe("the second of two quick presses does nothing to what the first brought", { concurrency: 4 }, () => {
-  for (const [width, height] of screens) {
-    for (const isFinger of [false, true]) {
-      test(`with a ${isFinger ? "finger" : "mouse"} at ${width} by ${height}`, () => withTab({}, async tab => {
-        await tab.resize(width, height)
-        await playDoubled(tab, isFinger)
-      }))
-    }
-  }
+  testOn(byMouseAndFinger(screens), "in a whole game", playDoubled)
 })

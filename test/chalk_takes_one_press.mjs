@@ -1,28 +1,0 @@
-#!/usr/bin/env node
-// Works a window out in chalk, with every press doubled.
-import { describe, test } from "node:test"
-import { withTab } from "./support/chromium.mjs"
-import { doubledPresses } from "./support/doubled_presses.mjs"
-import { moveArrow } from "./support/playing.mjs"
-
-async function chalkDoubled(tab, isFinger) {
-  const { double } = doubledPresses(tab, isFinger)
-
-  await tab.visit("/?game=7")
-  await moveArrow(tab, [30, 0])
-  for (const label of ["Open slot A for 1 point", "Study slot A", "Study slot A"]) await double(label)
-  for (const label of ["Study slot C", "Chalk it", "Study slot B", "Chalk it"]) await double(label)
-  await moveArrow(tab, [0, -10])
-  for (const label of ["Aim at my chalk", "Study slot B", "Rub out"]) await double(label)
-}
-
-describe("a double click or tap is one press, on a slot or a button for chalk", { concurrency: 2 }, () => {
-  for (const [width, height] of [[320, 550], [1366, 650]]) {
-    for (const isFinger of [false, true]) {
-      test(`with a ${isFinger ? "finger" : "mouse"} at ${width} by ${height}`, () => withTab({}, async tab => {
-        await tab.resize(width, height)
-        await chalkDoubled(tab, isFinger)
-      }))
-    }
-  }
-})
