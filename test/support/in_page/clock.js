@@ -39,6 +39,9 @@ Object.assign(probe, {
     else timersHeld.resolve()
   },
 
+  // The classes of each element that has an animation.
+  animated: () => document.getAnimations().map(animation => animation.effect.target.getAttribute("class")),
+
   // Sets the time of the animations that loop, which the game's clock doesn't drive.
   async seek(ms) {
     for (const animation of document.getAnimations()) {
