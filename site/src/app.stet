@@ -29,11 +29,12 @@ view Page() {
     if @listener.press(key, commands) is some(:undo) and not key.repeat { session.undo() }
   }
 
+  // A double click is told by when its presses began, so second_press has to hear of each one.
   <div
     id="top"
     class="shop light"
     on.keydown={hear(event)}
-    on.pointerdown={second_press.note(event)}
+    on.pointerdown={second_press.note_press(event)}
   >
     if session.is_ready {
       <Sign shows_help={edit @shows_help}/>

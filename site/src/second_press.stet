@@ -1,6 +1,9 @@
 // A double click or tap is one press. Stet keeps its second half from a button or a link that the
 // first half put under the pointer. This keeps it from the rest: the same button, which might
 // switch back, the dial, which would draw an arrow, and text, which would be selected.
+//
+// The page has to call `note_press`. A button whose quick presses should all count says so with the
+// attribute `data-counts-each-press`.
 import browser
 
 const longest_gap = 500ms
@@ -8,60 +11,65 @@ const longest_gap = 500ms
 // A finger doesn't come down in quite the same place twice.
 const furthest_pixels = 40.0
 
-// The latest click, if it was on a control and a second could still follow.
-var first: MouseEvent? = none
+// A click on a control, with the pointer's coming down that began it.
+data Click { control: Element, event: MouseEvent, press: PointerEvent }
 
-// The pointer's latest coming down.
+// This is what may be the first half of a double click. It's none if it missed every control.
+var latest_click: Click? = none
+
 var latest_press = PointerEvent {}
 
-// The button that the latest click was on, and the press that began it.
-var clicked: (Element, PointerEvent)? = none
-
-task drop_second_presses {
-  document.on_click(click => hear(click), capture: true)
-  document.on_pointerdown(press => if is_stray(press) { press.stop_propagation() }, capture: true)
-  document.on_mousedown(press => if is_stray(press) { press.prevent_default() }, capture: true)
+task drop_second_halves {
+  document.on_click(event => hear_click(event), capture: true)
+  document.on_pointerdown(event => if is_stray(event) { event.stop_propagation() }, capture: true)
+  document.on_mousedown(event => if is_stray(event) { event.prevent_default() }, capture: true)
   await sleep(forever)
 }
 
 // The page passes on its own event, since the time on the browser's doesn't follow a page test's
 // clock.
-pub fn note(press: PointerEvent) { @latest_press = press }
+pub fn note_press(press: PointerEvent) { @latest_press = press }
 
-fn hear(click: MouseEvent) {
+fn hear_click(event: MouseEvent) {
   // A click that a key made is no half of a double one.
-  if click.detail == 0 { return }
-  remember(click)
-  drop_if_repeated(click)
-}
+  if event.detail == 0 { return }
 
-action remember(click: MouseEvent) {
-  restart if running
-
-  @first = if is_on_control(click) { click } else { none }
-  await sleep(longest_gap)
-  @first = none
+  previous = @latest_click.take()
+  control = control_under(event) else return
+  click = Click { control, event, press: @latest_press }
+  if previous is some(first) and is_repeat(first, click) { event.stop_propagation() }
+  @latest_click = click
+  watch_for_strays()
 }
 
 // The dialog counts, since a click on its backdrop closes it.
-fn is_on_control(event: MouseEvent) -> Bool {
-  event.target?.as<Element>()?.matches("button, button *, a, dialog") == true
+fn control_under(event: MouseEvent) -> Element? {
+  target = try event.target?.as<Element>()
+  if target.matches("a, dialog") { target } else { target.closest("button") }
 }
 
-fn is_stray(press: MouseEvent) -> Bool {
-  click = @first else return false
-  not is_on_control(press)
-    and (press.client_x - click.client_x).hypot(press.client_y - click.client_y) <= furthest_pixels
-}
-
-fn drop_if_repeated(click: MouseEvent) {
-  previous = @clicked.take()
-  button = click.target?.as<Element>()?.closest("button:not([data-counts-each-press])") else return
-  @clicked = (button, @latest_press)
-  (previous_button, previous_press) = previous else return
-
+// Whether a click is the second half of a double one, on the same button. That goes by when the two
+// presses began, however long each was held.
+fn is_repeat(first: Click, second: Click) -> Bool {
   // A browser counts a mouse's clicks, but may not count two taps that land a little apart.
-  is_double = click.detail > 1 or @latest_press.touch or @latest_press.pen
-  is_quick = @latest_press.time_stamp - previous_press.time_stamp <= F64(longest_gap.ms())
-  if is_double and is_quick and button == previous_button { click.stop_propagation() }
+  is_double = second.event.detail > 1 or second.press.touch or second.press.pen
+  is_double
+    and second.press.time_stamp - first.press.time_stamp <= F64(longest_gap.ms())
+    and second.control == first.control
+    and second.control.matches("button:not([data-counts-each-press])")
+}
+
+// Whether a press that's just coming down is the second half of a double click, and on no control.
+fn is_stray(event: MouseEvent) -> Bool {
+  first = @latest_click?.event else return false
+  watch_for_strays.running
+    and control_under(event) is none
+    and (event.client_x - first.client_x).hypot(event.client_y - first.client_y) <= furthest_pixels
+}
+
+// A stray press has to be stopped before `note_press` can give its time, so a timer stands in.
+action watch_for_strays() {
+  restart if running
+
+  await sleep(longest_gap)
 }

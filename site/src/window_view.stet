@@ -99,6 +99,7 @@ pub view ShopWindow(
           if @is_lowered_again { "Raise the board" } else { "Lower the board and look again" }
         </button>
       } else {
+        // Each quick press undoes a step, so second_press mustn't take two for a double click.
         <button
           class="small undo"
           data-counts-each-press=""
