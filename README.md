@@ -57,14 +57,14 @@ A rule is proved only where it says so below. All of the proofs share three gaps
 **Each extra slot costs exactly one point.** So a window's score can be negative.
 - Proved: until the window is answered, asking for a shut slot opens it, and takes exactly one point off the game's score, whatever the answer. Asking for one that's already open, or asking after the answer, changes nothing. No other move opens a slot or lowers the score, and a window that has been answered never changes.
 - Proved: the score starts at 0, and is always what the arrows have earned, less the slots bought. A finished game's bill gives each window's miss, aim and slots, and adds up to that score.
-- Proved: adding a move to the diary keeps all of the earlier ones, in every game, and a game is restored by playing all of its moves in order. The compiler checks that only `session.play` writes to the browser's storage.
+- Proved: adding a move to the diary keeps all of the earlier ones, in every game, and a game is restored by playing all of its moves in order. The compiler checks that only `saving.record` writes to the browser's storage.
 - Only tested: that a reload or a second tab refunds nothing. The limits above are exceptions.
 - Only tested: a tab that has fallen behind drops the move that's made in it, and catches up. It tells that it's behind by counting the moves. It plays on from whatever moves are saved, even if they've replaced its own.
 - test/moves_outlast_a_crash.mjs kills the browser three seconds after each kind of move, and finds the move still there.
 - Only tested: the figures on the screen and in the copied result. Six whole games, including the best and the worst, are compared with a plain tally at every step.
 
 **No press loses a move that was saved, even just after a crash.** What a crash took comes back a moment after the page opens, and the page draws no game until then. So the first board is always the latest window's.
-- Checked on every move: `session.play` refuses to save before then.
+- Checked on every move: `saving.record` refuses to save before then.
 - Only tested: that the page waits long enough. Stet gives no sign when there's nothing to put back, so the page waits for a call of `Storage.get_file`, which Stet answers afterward, though its guides don't promise that. test/early_press_loses_nothing.mjs kills the browser and presses as soon as the board is drawn, at full speed and six times slower. It also makes each kind of move, in the same game and in another, with IndexedDB taking three seconds to open.
 
 **An arrow earns 10 points, less one for each full 5 mm/s that it's out,** and never less than none. The distance from its tip to the true one's is first rounded to a whole number.

@@ -2,10 +2,12 @@ import icons { Icon }
 import site
 import widgets/shortcuts
 import widgets/toasts
+import ./address
 import ./bill_view { Bill }
 import ./help_view { Help }
 import ./level { Level }
 import ./round_view { RoundScreen }
+import ./saving
 import ./second_press
 import ./session
 import ./wording { signed }
@@ -13,7 +15,7 @@ import ./wording { signed }
 const config = site.Config { base: "./" }
 
 // Nothing but a move changes what's saved.
-claim never uses Storage.set except [session.play]
+claim never uses Storage.set except [saving.record]
 
 type Shortcut = undo
 
@@ -36,25 +38,25 @@ view Page() {
     on.keydown={hear(event)}
     on.pointerdown={second_press.note_press(event)}
   >
-    if session.is_ready {
+    if saving.is_ready {
       <Sign shows_help={edit @shows_help}/>
       <main>
         if session.game.rounds.get(session.game.current) is some(round) {
           <RoundScreen
-            key="{session.number}-{session.game.current}"
+            key="{address.number}-{session.game.current}"
             round={round}
             level={Level.all[session.game.current]}
             aim={session.aim}
             can_undo={session.can_undo}
-            on.move={session.make_move(value)}
+            on.move={session.play(value)}
             on.steer={session.steer(value)}
             on.undo={session.undo()}
           />
         } else {
           <Bill
-            number={session.number}
+            number={address.number}
             game={session.game}
-            on.play_again={session.start_another()}
+            on.play_again={address.start_another()}
           />
         }
       </main>
@@ -67,11 +69,11 @@ view Sign(edit shows_help: Bool) {
   <header class="sign">
     <div class="pole" aria-hidden="true"></div>
     <h1>"Behind the Barber’s Window"</h1>
-    if session.number == session.todays_number {
+    if address.number == address.todays_number {
       <p class="game-name">"Today’s game"</p>
     } else {
-      <a class="today" href="?game={session.todays_number}">"Play today's game"</a>
-      <p class="game-name">"Game {session.number}"</p>
+      <a class="today" href="?game={address.todays_number}">"Play today's game"</a>
+      <p class="game-name">"Game {address.number}"</p>
     }
     <p class="score">"Score " <strong>{signed(session.game.total())}</strong></p>
     <button class="how" aria-label="How it works" on.click={@shows_help = true}>

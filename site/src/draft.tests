@@ -106,7 +106,7 @@ fn sight(draft: Draft, game: Game) -> Sight {
   Sight { aim: draft.aim(), lines: game.rounds[0].chalked }
 }
 
-fn make_move(edit draft: Draft, edit game: Game, move: Move) {
+fn play(edit draft: Draft, edit game: Game, move: Move) {
   draft.note(game.rounds[0], move)
   game.play(move)
 }
@@ -123,9 +123,9 @@ fn carry_out(edit draft: Draft, edit game: Game, deed: Deed) {
     }
     :jump(to) => draft.steer(:jump(few_tips[to]))
     :key(is_right) => draft.steer(if is_right { right } else { left })
-    :chalk(place) => make_move(edit draft, edit game, :chalk(place, draft.aim()))
-    :rub_out(place) => make_move(edit draft, edit game, :rub_out(place))
-    :buy => make_move(edit draft, edit game, :buy(0))
+    :chalk(place) => play(edit draft, edit game, :chalk(place, draft.aim()))
+    :rub_out(place) => play(edit draft, edit game, :rub_out(place))
+    :buy => play(edit draft, edit game, :buy(0))
     :undo => if draft.undo() is some(move) { game.play(move) }
   }
 }
