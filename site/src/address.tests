@@ -1,4 +1,5 @@
 import test_tabs { BrowserTab, css, open_blank_tab, open_tab, role, wait }
+import ./diary_helpers { save_moves }
 import ./page_helpers { answer, buy, open_game, text_of }
 
 with test_tabs
@@ -106,11 +107,10 @@ test "however a game came by a move, and whatever the address was, no reload tak
   (address, start) = (each("/", "/?game=0", "/?from=friend", "/?game=7"), each(Start.all))
   is_past_midnight = each(false, true)
   played = if address == "/?game=7" { 7 } else { 60 }
-  diary = "\{\"games\":[[{played},[\{\"buy\":0\}]]]\}"
 
   tab = open_late(address)
   if start == :before_opening {
-    tab.store(:unsent, "diary", diary, is_heard: false)
+    save_moves(tab, played, [:buy(0)], is_heard: false)
     tab.reload()
   }
 
@@ -118,7 +118,7 @@ test "however a game came by a move, and whatever the address was, no reload tak
   match start {
     :bought => buy(tab, "A")
     :answered => answer(tab, 5, 0)
-    :in_another_tab => tab.store(:unsent, "diary", diary)
+    :in_another_tab => save_moves(tab, played, [:buy(0)])
     :before_opening => {}
   }
 

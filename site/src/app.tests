@@ -1,8 +1,11 @@
 import test_tabs { BrowserTab, css, open_blank_tab, wait }
+import ./diary_helpers { in_each_window, save_moves }
+import ./game { Move }
 import ./page_helpers {
-  answer, buy, chalk_two_lines, open_game, save_game_7, set_arrow, small_screens, study, text_of,
+  answer, buy, chalk_two_lines, open_game, set_arrow, small_screens, study, text_of,
 }
 import ./sheet
+import ./vector { Vector }
 
 with test_tabs
 
@@ -41,7 +44,7 @@ test "on a small screen, all that's needed to aim is in sight, and so is the boa
   tab.set_frame_rate(4)
   tab.resize(width, height)
   for finished in 0..5 {
-    save_game_7(tab, List.filled(finished, `{"answer":{"x":5,"y":0}},"go_on"`))
+    save_moves(tab, 7, in_each_window(finished, [:answer(Vector { x: 5 })]))
     for target in [css(".glass"), css("#dial"), css(".score"), "Lift the board"] {
       expect (finished, target, is_in_sight(tab, target, height)) == (finished, target, true)
     }
@@ -140,15 +143,14 @@ test "nothing that a person presses makes the page panic" {
 // Every slot is bought in every window, and one is chalked, which gives the longest lists and the
 // widest figures.
 fn open_spendthrift_game(windows: Int, is_answered: Bool = false) -> BrowserTab {
-  buys =
-    List.filled_by(9, place => "\{\"buy\":{place}\},").join("") + `{"chalk":[0,{"x":-99,"y":-10}]}`
-  reply = `{"answer":{"x":-99,"y":-10}}`
-  finished = "{buys},{reply},\"go_on\",".repeat(windows)
-  latest = if is_answered { "{buys},{reply}" } else { buys }
+  arrow = Vector { x: -99, y: -10 }
+  unanswered = List.filled_by(9, place => Move.buy(place)) + [:chalk(0, arrow)]
+  answered = unanswered + [:answer(arrow)]
+  latest = if is_answered { answered } else { unanswered }
 
   tab = open_game()
   tab.set_frame_rate(4)
-  tab.store(:unsent, "diary", "\{\"games\":[[1,[{finished}{latest}]]]\}")
+  save_moves(tab, 1, in_each_window(windows, answered) + latest)
   tab
 }
 

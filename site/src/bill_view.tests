@@ -1,6 +1,9 @@
 // Game 1's sheets slide at (32, -57), (-37, 51), (36, 67), (51, -4) and (40, -32).
 import test_tabs { BrowserTab, css, open_blank_tab, wait }
+import ./diary_helpers { diary_of, in_each_window, save_moves }
+import ./game { Move }
 import ./page_helpers { answer, arrow_tip, buy, chalk, open_game, rub_out, study, text_of }
+import ./vector { Vector }
 
 with test_tabs
 
@@ -40,9 +43,8 @@ test "the bill itemises a whole game, and its total is the score" {
 test "the bill blames the slot that the diagram does, in a game that the first version saved" {
   (x, y, line) =
     each((30, -40, "None 4 10 0 10"), (65, -75, "Slot C 51 0 0 0"), (-40, 80, "Slot C 137 0 0 0"))
-  turn = "\{\"answer\":\{\"x\":{x},\"y\":{y}\}\},\"go_on\""
   tab = open_blank_tab()
-  tab.store(:local, "diary", "\{\"games\":[[7,[{List.filled(5, turn).join(",")}]]]\}")
+  save_moves(tab, 7, in_each_window(5, [:answer(Vector { x, y })]), area: :local)
   tab.visit("/?game=7")
   expect tab.texts(css("tbody tr"))[0] == "A quick trim {line}"
 }
@@ -100,14 +102,14 @@ test "a window that ever had chalk is marked, on the bill and in the copied resu
 }
 
 test "another game is one that hasn't been started, even if only one is left" {
-  finished = play_through().stored(:unsent, "diary") else panic("nothing was saved")
-  var others = ""
+  var games = List<(Int, List<Move>)>()
   for number in 2..=9999 {
-    if number != 4321 { others.add("[{number},[\{\"buy\":0\}]],") }
+    if number != 4321 { games.push((number, [:buy(0)])) }
   }
 
+  games.push((1, in_each_window(5, [:answer(Vector { x: 5 })])))
   tab = open_game()
-  tab.store(:unsent, "diary", finished.replace("[[1,", "[{others}[1,"))
+  tab.store(:unsent, "diary", diary_of(games))
   tab.click("Play another game")
   expect tab.address() == "/?game=4321"
 }

@@ -1,10 +1,12 @@
 // Game 7's first sheet slides at (32, -36). The stripes of C, B and F advance toward 30°, 70° and
 // 340°, at 47, 42 and 23 mm/s.
 import test_tabs { BrowserTab, css, open_tab, wait }
+import ./diary_helpers { save_moves }
 import ./page_helpers {
   arrow_tip, buy, chalk, chalk_lines, chalk_two_lines, open_game, rub_out, set_arrow, study,
   text_of,
 }
+import ./vector { Vector }
 
 with test_tabs
 
@@ -159,12 +161,7 @@ test "a tab that has fallen behind doesn't chalk a window that it hasn't shown" 
   tab = open_game(number: 7)
   study(tab, "C")
   set_arrow(tab, 20, -40)
-  tab.store(
-    :unsent,
-    "diary",
-    `{"games":[[7,[{"answer":{"x":5,"y":0}},"go_on",{"buy":2}]]]}`,
-    is_heard: false,
-  )
+  save_moves(tab, 7, [:answer(Vector { x: 5 }), :go_on, :buy(2)], is_heard: false)
   tab.click("Chalk it")
   expect text_of(tab, ".eyebrow") == "Window 2 of 5" and chalk_lines(tab).is_empty()
 }

@@ -6,6 +6,7 @@
 //   C     340°                    42.6     (-62, -23)
 import test_tabs { BrowserTab, css, wait }
 import ./dealer
+import ./diary_helpers { save_moves }
 import ./level { Level }
 import ./page_helpers {
   answer, arrow_tip, buy, chalk, chalk_lines, chalk_two_lines, number_in, numbers_in, open_game,
@@ -285,8 +286,8 @@ test "stripes aren't said to outrun their sheet or the arrow, when they're studi
 
 test "chalk that was saved as faster than its arrow comes back at the arrow's speed" {
   tab = open_game(number: 971)
-  moves = `{"chalk":[0,{"x":38,"y":14}]},{"answer":{"x":38,"y":14}}`
-  tab.store(:unsent, "diary", "\{\"games\":[[971,[{moves}]]]\}")
+  truth = Vector { x: 38, y: 14 }
+  save_moves(tab, 971, [:chalk(0, truth), :answer(truth)])
   tab.reload()
   expect caption_after(tab, "A")
     .ends_with("You chalked it at 40 mm/s. Its stripes cross at 40 mm/s.")

@@ -107,8 +107,3 @@ pub fn number_in(tab: BrowserTab, selector: Str, attribute: Str) -> F64 {
 
 // These go from the smallest phones to a short laptop.
 pub const small_screens = [(320, 550), (375, 553), (375, 667), (568, 320), (844, 390), (1366, 650)]
-
-// Saves these moves for game 7, as another tab would. Each is in JSON.
-pub fn save_game_7(tab: BrowserTab, moves: [Str]) {
-  tab.store(:unsent, "diary", "\{\"games\":[[7,[{moves.join(",")}]]]\}")
-}

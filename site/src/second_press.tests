@@ -1,9 +1,9 @@
 import test_tabs { css, wait }
-import ./page_helpers { drag_arrow, open_game, save_game_7, small_screens, text_of }
+import ./diary_helpers { save_moves }
+import ./page_helpers { drag_arrow, open_game, small_screens, text_of }
+import ./vector { Vector }
 
 with test_tabs
-
-const good_answer = `{"answer":{"x":30,"y":-40}}`
 
 test "a double click on Next window does nothing in the next window" {
   set_time_limit(120s)
@@ -12,7 +12,7 @@ test "a double click on Next window does nothing in the next window" {
   tab.set_frame_rate(2)
   for (width, height) in small_screens {
     tab.resize(width, height)
-    save_game_7(tab, [good_answer])
+    save_moves(tab, 7, [:answer(Vector { x: 30, y: -40 })])
     wait(1.5s)
     tab.double_click("Next window")
     expect text_of(tab, ".eyebrow, .reading") == "Window 2 of 5 | No arrow yet"

@@ -1,7 +1,10 @@
 // These are about several tabs in one game. undoing.tests has the draft and Undo.
-import test_tabs { BrowserTab, css, open_tab, wait }
+import test_tabs { css, open_tab, wait }
+import ./diary_helpers { save_moves }
+import ./game { Move }
 import ./page_helpers { answer, buy, open_game, shift_of, text_of }
 import ./sheet
+import ./vector { Vector }
 
 with test_tabs
 
@@ -50,7 +53,7 @@ test "a tab that slept on its diagram wakes to the same window with fewer slots"
   answer(tab, 5, 0)
   wait(3s)
 
-  tab.store(:unsent, "diary", `{"games":[[1,[{"answer":{"x":32,"y":-57}}]]]}`, is_heard: false)
+  save_moves(tab, 1, [:answer(Vector { x: 32, y: -57 })], is_heard: false)
   tab.click("Next window")
   wait(4s)
   expect text_of(tab, "h2") == "Razor sharp! Dead on."
@@ -68,10 +71,10 @@ const pasts: List<Past> = [
   Past { bought: [0, 1, 8], is_answered: true },
 ]
 
-fn save_elsewhere(tab: BrowserTab, past: Past) {
-  var made = past.bought.map(place => "\{\"buy\":{place}\}")
-  if past.is_answered { made.push(`{"answer":{"x":5,"y":0}}`) }
-  tab.store(:unsent, "diary", "\{\"games\":[[1,[{made.join(",")}]]]\}")
+fn Past.moves(self) -> List<Move> {
+  var made = @bought.map(place => Move.buy(place))
+  if @is_answered { made.push(:answer(Vector { x: 5 })) }
+  made
 }
 
 test "whatever a tab was showing, it plays on from any moves that take the place of its own" {
@@ -80,11 +83,11 @@ test "whatever a tab was showing, it plays on from any moves that take the place
   (before, after) = (each(pasts), each(pasts))
   tab = open_game()
   tab.set_frame_rate(4)
-  save_elsewhere(tab, before)
+  save_moves(tab, 1, before.moves())
   wait(4s)
   if before.is_answered { tab.click("Lower the board and look again") }
 
-  save_elsewhere(tab, after)
+  save_moves(tab, 1, after.moves())
   if not after.is_answered {
     answer(tab, 5, 0)
     expect shift_of(tab, ".board").y == -584.0

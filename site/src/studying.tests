@@ -1,8 +1,7 @@
 // Game 7's first window opens with C, B and F, whose stripes advance toward 30°, 70° and 340°.
 import test_tabs { BrowserTab, css, wait }
-import ./page_helpers {
-  answer, buy, number_in, numbers_in, open_game, save_game_7, set_arrow, study, text_of,
-}
+import ./diary_helpers { save_moves }
+import ./page_helpers { answer, buy, number_in, numbers_in, open_game, set_arrow, study, text_of }
 
 with test_tabs
 
@@ -141,7 +140,7 @@ test "a slot that another tab's moves leave shut is no longer studied, even once
   buy(tab, "A")
   study(tab, "A")
   set_arrow(tab, 20, -40)
-  save_game_7(tab, [`{"buy":3}`])
+  save_moves(tab, 7, [:buy(3)])
   expect studied(tab) == "" and tab.count(css(".bars, .study-line")) == 0
   buy(tab, "A")
   expect studied(tab) == ""

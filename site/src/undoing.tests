@@ -1,9 +1,12 @@
 // Game 7's first sheet slides at (32, -36), and its window opens with C, B and F.
 import test_tabs { BrowserTab, css, open_blank_tab, wait }
+import ./diary_helpers { diary_of, save_moves }
+import ./game { Move }
 import ./page_helpers {
   answer, arrow_tip, buy, chalk, chalk_lines, chalk_two_lines, drag_arrow, open_game, rub_out,
   study, text_of,
 }
+import ./vector { Vector }
 
 with test_tabs
 
@@ -102,6 +105,7 @@ test "there's nothing to undo in another game, or on coming back from it" {
 
 const b_at_47 = "B 47 toward 70"
 const c_at_45 = "C 45 toward 30"
+const chalk_c = Move.chalk(2, Vector { x: 20, y: -40 })
 
 // The drag and the chalking are a step each.
 fn drag_and_chalk(tab: BrowserTab, letter: Str, x: Int, y: Int) {
@@ -159,9 +163,8 @@ test "a line that was chalked twice at one speed is put back with the later arro
 
   rub_out(tab, "C")
   expect undo(tab) == "90 mm/s at 90°" and chalk_lines(tab) == [c_at_45]
-  expect tab.stored(:unsent, "diary")
-    == `{"games":[[7,[{"chalk":[2,{"x":20,"y":-40}]},{"chalk":[2,{"x":90,"y":0}]},`
-      + `{"rub_out":2},{"chalk":[2,{"x":90,"y":0}]}]]]}`
+  later = Move.chalk(2, Vector { x: 90 })
+  expect tab.stored(:unsent, "diary") == diary_of([(7, [chalk_c, later, :rub_out(2), later])])
 }
 
 test "undoing a line leaves the studying, the focus and a slot bought since, and the † stays" {
@@ -214,25 +217,19 @@ test "another tab's purchase or undo is a move too, but its arrow and its other 
   expect tab.is_disabled("Undo") and reading(tab) == "45 mm/s at 27°"
 }
 
-// Saves these moves for game 7, while the tab is frozen and hears nothing.
-fn save_unheard(tab: BrowserTab, moves: [Str]) {
-  tab.store(:unsent, "diary", "\{\"games\":[[7,[{moves.join(",")}]]]\}", is_heard: false)
-}
-
-const chalk_c = `{"chalk":[2,{"x":20,"y":-40}]}`
-const chalk_c_again = `{"chalk":[2,{"x":0,"y":-30}]}`
+const chalk_c_again = Move.chalk(2, Vector { y: -30 })
 
 test "in a tab that has fallen behind, Undo only catches up, and a reload shows the same" {
   // In the second, the site's data was cleared, and there are as many moves as the tab has seen.
-  (moves, score): (List<Str>, Str) =
-    each(([chalk_c, chalk_c_again, `{"buy":0}`], "Score −1"), ([chalk_c_again], "Score 0"))
+  (moves, score): (List<Move>, Str) =
+    each(([chalk_c, chalk_c_again, :buy(0)], "Score −1"), ([chalk_c_again], "Score 0"))
   ends_with_arrow = each(false, true)
   tab = open_game(number: 7)
   chalk(tab, "C", 20, -40)
   if ends_with_arrow { tab.press_in(dial, "right") }
   arrow = reading(tab)
 
-  save_unheard(tab, moves)
+  save_moves(tab, 7, moves, is_heard: false)
   expect undo(tab) == arrow and tab.is_disabled("Undo")
   for _ in 0..2 {
     expect chalk_lines(tab) == ["C 26 toward 30"] and text_of(tab, ".score") == score
@@ -242,7 +239,7 @@ test "in a tab that has fallen behind, Undo only catches up, and a reload shows 
 
 test "a move that's dropped isn't a step, even if another tab had made the very same one" {
   tab = open_game(number: 7)
-  save_unheard(tab, [chalk_c])
+  save_moves(tab, 7, [chalk_c], is_heard: false)
   chalk(tab, "C", 20, -40)
   expect chalk_lines(tab) == [c_at_45] and tab.is_disabled("Undo")
 }
@@ -258,12 +255,11 @@ test "steps can be undone when nothing can be saved" {
 
 test "a line from a game that an older version saved can be put back" {
   tab = open_blank_tab()
-  tab.store(:local, "diary", `{"games":[[7,[{"chalk":[2,{"x":20,"y":-40}]}]]]}`)
+  save_moves(tab, 7, [chalk_c], area: :local)
   tab.visit("/?game=7")
   rub_out(tab, "C")
   tab.click("Undo")
-  expect tab.stored(:unsent, "diary")
-    == "\{\"games\":[[7,[{chalk_c},\{\"rub_out\":2\},{chalk_c}]]]\}"
+  expect tab.stored(:unsent, "diary") == diary_of([(7, [chalk_c, :rub_out(2), chalk_c])])
 }
 
 test "Ctrl+Z or ⌘Z undoes a run of keys and then a drag, but not while the help is open" {
