@@ -1,59 +1,51 @@
 import test_tabs { BrowserTab, css, open_blank_tab, wait }
 import ./diary_helpers { in_each_window, save_moves }
 import ./game { Move }
-import ./page_helpers {
-  answer, buy, chalk_two_lines, open_game, set_arrow, small_screens, study, text_of,
-}
-import ./sheet
+import ./page_helpers { answer, open_game, set_arrow, small_screens, study, text_of }
 import ./vector { Vector }
 
 with test_tabs
+
+const buy_all: List<Move> = List.filled_by(9, place => Move.buy(place))
 
 fn is_in_sight(tab: BrowserTab, target: Str, height: Int) -> Bool {
   box = tab.bounding_box(target)
   box.y >= 0.0 and box.y + box.height <= F64(height)
 }
 
-test "the window, the dial and the button are in sight together, in every round" {
-  set_time_limit(120s)
+const needed_to_aim: List<Text> = [
+  css(".glass"), css("#dial"), css(".score"), css(".studying"), "Chalk it", "Rub out",
+  "Aim at my chalk", "Undo", "Lift the board",
+]
 
-  (width, height) = each((390, 780), (1366, 680))
-  tab = open_game()
-  tab.set_frame_rate(4)
-  tab.resize(width, height)
-  for _ in 0..5 {
-    for target in [css(".glass"), css("#dial"), "Lift the board"] {
-      expect is_in_sight(tab, target, height)
-    }
-
-    expect not tab.overflows_horizontally(css("html"))
-    answer(tab, 5, 0)
-    expect not tab.overflows_horizontally(css("html"))
-    tab.click(css("footer button"))
+fn check_round_fits(tab: BrowserTab, width: Int, height: Int) {
+  for target in needed_to_aim {
+    expect (width, height, target, is_in_sight(tab, target, height))
+      == (width, height, target, true)
   }
 
-  expect tab.is_visible("Floor sweeper") and not tab.overflows_horizontally(css("html"))
-  expect not tab.overflows_horizontally(css(".items"))
+  expect not tab.overflows_horizontally(css("html, .studying, .tools, .sill"))
+  expect tab.bounding_box(css(".glass")).width >= 200.0
+  expect tab.bounding_box(css(".disc")).width >= 140.0
 }
 
-test "on a small screen, all that's needed to aim is in sight, and so is the board as it lifts" {
+test "all that's needed to aim is in sight in every window, and so is the board as it lifts" {
   set_time_limit(120s)
 
-  (width, height) = each(small_screens)
-  tab = open_game(number: 7)
+  (number, (width, height)) =
+    each(small_screens.map(screen => (7, screen)) + [(1, (390, 780)), (1, (1366, 680))])
+  tab = open_game(number: number)
   tab.set_frame_rate(4)
   tab.resize(width, height)
-  for finished in 0..5 {
-    save_moves(tab, 7, in_each_window(finished, [:answer(Vector { x: 5 })]))
-    for target in [css(".glass"), css("#dial"), css(".score"), "Lift the board"] {
-      expect (finished, target, is_in_sight(tab, target, height)) == (finished, target, true)
-    }
-
-    expect tab.bounding_box(css(".glass")).width >= 200.0
-    expect tab.bounding_box(css(".disc")).width >= 140.0
+  for _ in 0..4 {
+    check_round_fits(tab, width, height)
+    answer(tab, 5, 0)
+    expect not tab.overflows_horizontally(css("html"))
+    tab.click("Next window")
   }
 
-  tab.press_in(css("#dial"), "up")
+  check_round_fits(tab, width, height)
+  set_arrow(tab, 5, 0)
   tab.scroll_by(css("#dial"), 0.0, 5000.0)
   tab.press("enter")
   for _ in 0..5 {
@@ -61,21 +53,19 @@ test "on a small screen, all that's needed to aim is in sight, and so is the boa
     expect is_in_sight(tab, css(".glass"), height)
   }
 
-  expect tab.is_visible("See your bill")
+  expect not tab.overflows_horizontally(css("html"))
+  tab.click("See your bill")
+  expect tab.is_visible("Floor sweeper") and not tab.overflows_horizontally(css("html, .items"))
 }
 
-test "on a small screen, the studied speed and the buttons for chalk are in sight, with nine lines" {
+test "it's all still in sight while studying, with nine lines, and Undo stays beside Pause" {
   set_time_limit(120s)
 
-  tab = open_game(number: 7)
+  tab = open_blank_tab()
+  if each(false, true) { tab.add_touch_screen() }
+  tab.visit("/?game=7")
   tab.set_frame_rate(2)
-  for letter in ["A", "D", "E", "G", "H", "I"] { buy(tab, letter) }
-  tab.press_in(css("#dial"), "up")
-  for place in 0..9 {
-    study(tab, sheet.letter(place))
-    tab.click("Chalk it")
-  }
-
+  save_moves(tab, 7, buy_all + List.filled_by(9, place => Move.chalk(place, Vector { y: -5 })))
   study(tab, "C")
   set_arrow(tab, -40, 80)
   expect tab.count(css(".chalk-line")) == 9
@@ -84,42 +74,7 @@ test "on a small screen, the studied speed and the buttons for chalk are in sigh
   for (width, height) in small_screens {
     tab.resize(width, height)
     tab.scroll_by(css("#dial"), 0.0, -5000.0)
-    for target in [
-      css(".glass"), css("#dial"), css(".score"), css(".studying"), "Chalk it", "Rub out",
-      "Aim at my chalk", "Lift the board",
-    ] {
-      expect (width, target, is_in_sight(tab, target, height)) == (width, target, true)
-    }
-
-    expect not tab.overflows_horizontally(css("html, .studying, .tools"))
-    expect tab.bounding_box(css(".glass")).width >= 200.0
-    expect tab.bounding_box(css(".disc")).width >= 140.0
-  }
-}
-
-test "on a small screen, Undo is beside Pause, and in sight with all the rest" {
-  set_time_limit(120s)
-
-  tab = open_blank_tab()
-  if each(false, true) { tab.add_touch_screen() }
-  tab.visit("/?game=7")
-  tab.set_frame_rate(2)
-  chalk_two_lines(tab)
-  study(tab, "C")
-
-  for (width, height) in small_screens {
-    tab.resize(width, height)
-    tab.scroll_by(css("#dial"), 0.0, -5000.0)
-    for target in [
-      "Undo", css(".glass"), css("#dial"), css(".score"), css(".studying"), "Chalk it", "Rub out",
-      "Aim at my chalk", "Lift the board",
-    ] {
-      expect (width, target, is_in_sight(tab, target, height)) == (width, target, true)
-    }
-
-    expect not tab.overflows_horizontally(css("html, .sill"))
-    expect tab.bounding_box(css(".glass")).width >= 200.0
-    expect tab.bounding_box(css(".disc")).width >= 140.0
+    check_round_fits(tab, width, height)
 
     (pause, undo) = (tab.bounding_box("Pause"), tab.bounding_box("Undo"))
     expect undo.y == pause.y and 0.0 < undo.x - pause.x - pause.width < 10.0
@@ -144,7 +99,7 @@ test "nothing that a person presses makes the page panic" {
 // widest figures.
 fn open_spendthrift_game(windows: Int, is_answered: Bool = false) -> BrowserTab {
   arrow = Vector { x: -99, y: -10 }
-  unanswered = List.filled_by(9, place => Move.buy(place)) + [:chalk(0, arrow)]
+  unanswered = buy_all + [:chalk(0, arrow)]
   answered = unanswered + [:answer(arrow)]
   latest = if is_answered { answered } else { unanswered }
 
