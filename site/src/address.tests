@@ -1,6 +1,6 @@
 import test_tabs { BrowserTab, css, open_blank_tab, open_tab, role, wait }
 import ./diary_helpers { save_moves }
-import ./page_helpers { answer, buy, open_game, text_of }
+import ./page_helpers { answer, arrow_reading, buy, open_game, text_of }
 
 with test_tabs
 
@@ -83,10 +83,10 @@ test "today's game takes nothing with it from the one that was left, nor brings 
   tab.resize(320, 550)
   tab.press_in(css("#dial"), "up")
   tab.click(todays_link)
-  expect tab.address() == "/?game=60" and text_of(tab, ".reading") == "No arrow yet"
+  expect tab.address() == "/?game=60" and arrow_reading(tab) == "No arrow yet"
   tab.press_in(css("#dial"), "up")
   tab.back()
-  expect tab.address() == "/?game=7" and text_of(tab, ".reading") == "No arrow yet"
+  expect tab.address() == "/?game=7" and arrow_reading(tab) == "No arrow yet"
 }
 
 test "putting the number in the address adds no step for Back" {

@@ -3,8 +3,8 @@
 import test_tabs { BrowserTab, css, open_tab, wait }
 import ./diary_helpers { save_moves }
 import ./page_helpers {
-  arrow_tip, buy, chalk, chalk_lines, chalk_two_lines, open_game, rub_out, set_arrow, study,
-  text_of,
+  arrow_reading, arrow_tip, buy, chalk, chalk_lines, chalk_two_lines, open_game, rub_out, set_arrow,
+  study, text_of,
 }
 import ./vector { Vector }
 
@@ -38,7 +38,7 @@ test "Aim at my chalk follows the lines as they're added and rubbed out, and aft
   expect chalk_lines(tab) == ["B 47 toward 70", "C 45 toward 30"]
   expect aim_at_chalk(tab) == (39.0, -30.0)
   wait(1s)
-  expect text_of(tab, ".reading") == "Your arrow: 49 mm/s at 52°"
+  expect arrow_reading(tab) == "49 mm/s at 52°"
   expect tab.count(css(".shutter.open")) == 3
 
   chalk(tab, "F", 0, -30)
@@ -49,7 +49,7 @@ test "Aim at my chalk follows the lines as they're added and rubbed out, and aft
 
   study(tab, "F")
   tab.reload()
-  expect text_of(tab, ".reading") == "No arrow yet" and tab.count(css(".studied")) == 0
+  expect arrow_reading(tab) == "No arrow yet" and tab.count(css(".studied")) == 0
   expect chalk_lines(tab) == ["C 45 toward 30", "F 28 toward 340"]
   expect aim_at_chalk(tab) == (24.0, -38.0)
 }

@@ -1,33 +1,31 @@
 import test_tabs { BrowserTab, css, wait }
-import ./page_helpers { arrow_tip, drag_arrow, numbers_in, open_game }
+import ./page_helpers { arrow_reading, arrow_tip, drag_arrow, numbers_in, open_game }
 import ./point { Point }
 
 with test_tabs
 
 const dial = css("#dial")
 
-fn caption(tab: BrowserTab) -> Text { tab.texts(css("figcaption")).join("") }
-
 test "the arrow follows a drag, and stays when it's let go" {
   tab = open_game()
-  expect caption(tab) == "No arrow yet" and tab.count(css(".arrow")) == 0
+  expect arrow_reading(tab) == "No arrow yet" and tab.count(css(".arrow")) == 0
   drag_arrow(tab, -30, 40)
   tab.point_at(dial, 70.0, 0.0)
-  expect caption(tab) == "Your arrow: 50 mm/s at 217°"
+  expect arrow_reading(tab) == "50 mm/s at 217°"
   expect arrow_tip(tab, ".arrow.player") == (-30.0, 40.0)
 }
 
 test "an arrow that's dragged off the dial stops at the rim" {
   tab = open_game()
   drag_arrow(tab, -200, 0)
-  expect caption(tab) == "Your arrow: 100 mm/s at 270°"
+  expect arrow_reading(tab) == "100 mm/s at 270°"
 }
 
 test "the right button draws nothing" {
   tab = open_game()
   tab.point_at(dial, 40.0, 40.0)
   tab.right_click(dial)
-  expect caption(tab) == "No arrow yet"
+  expect arrow_reading(tab) == "No arrow yet"
 }
 
 test "the arrow keys move the tip by 5, or by 1 with Shift" {
@@ -46,12 +44,12 @@ test "a second finger is ignored, and an interrupted drag is undone" {
   tab.finger_down(dial, -50.0, 0.0, finger: 2)
   tab.finger_move(dial, 0.0, 60.0)
   tab.finger_move(dial, -70.0, 0.0, finger: 2)
-  expect caption(tab) == "Your arrow: 60 mm/s at 180°"
+  expect arrow_reading(tab) == "60 mm/s at 180°"
 
   tab.cancel_touch()
-  expect caption(tab) == "Your arrow: 30 mm/s at 90°"
+  expect arrow_reading(tab) == "30 mm/s at 90°"
   drag_arrow(tab, 0, -40)
-  expect caption(tab) == "Your arrow: 40 mm/s at 0°"
+  expect arrow_reading(tab) == "40 mm/s at 0°"
 }
 
 fn lights_shift(tab: BrowserTab) -> Point {

@@ -1,5 +1,5 @@
 import test_tabs { css }
-import ./page_helpers { open_game, text_of }
+import ./page_helpers { arrow_reading, open_game, text_of }
 
 with test_tabs
 
@@ -51,5 +51,5 @@ test "reading the help keeps the arrow that's half drawn" {
   tab.press("escape")
   tab.click("How it works")
   tab.click("Back to the window")
-  expect tab.count(css("dialog")) == 0 and text_of(tab, ".reading") == "Your arrow: 5 mm/s at 90°"
+  expect tab.count(css("dialog")) == 0 and arrow_reading(tab) == "5 mm/s at 90°"
 }

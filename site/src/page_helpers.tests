@@ -39,6 +39,13 @@ pub fn arrow_tip(tab: BrowserTab, selector: Str) -> (F64, F64) {
   (tip.x.round(), tip.y.round())
 }
 
+// What the caption under the dial says of the arrow, such as "50 mm/s at 217°" or "No arrow yet".
+pub fn arrow_reading(tab: BrowserTab) -> Text {
+  caption = text_of(tab, "figcaption.reading")
+  if caption == "No arrow yet" { return caption }
+  caption.strip_prefix("Your arrow: ") else panic("the dial's caption is “{caption}”")
+}
+
 // Draws an arrow with the keys, which is quicker in a test than dragging. It goes by way of the
 // middle, so that the rim doesn't turn it aside.
 pub fn set_arrow(tab: BrowserTab, x: Int, y: Int) {

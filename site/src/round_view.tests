@@ -1,6 +1,6 @@
 // In game 1, the first sheet slides at (32, -57), and the second at (-37, 51).
 import test_tabs { css, wait }
-import ./page_helpers { answer, arrow_tip, buy, drag_arrow, open_game, text_of }
+import ./page_helpers { answer, arrow_reading, arrow_tip, buy, drag_arrow, open_game, text_of }
 
 with test_tabs
 
@@ -53,7 +53,7 @@ test "the next window starts afresh, with its board down" {
   tab.click("Next window")
   expect text_of(tab, ".eyebrow") == "Window 2 of 5" and text_of(tab, ".score") == "Score 9"
   expect text_of(tab, ".slot.open") == "C | I" and tab.count(css(".shutter.open")) == 2
-  expect text_of(tab, "figcaption") == "No arrow yet" and tab.count(css(".lights")) == 0
+  expect arrow_reading(tab) == "No arrow yet" and tab.count(css(".lights")) == 0
 }
 
 test "a double click buys one slot, and doesn't skip the verdict" {

@@ -3,8 +3,8 @@ import test_tabs { BrowserTab, css, open_blank_tab, wait }
 import ./diary_helpers { diary_of, save_moves }
 import ./game { Move }
 import ./page_helpers {
-  answer, arrow_tip, buy, chalk, chalk_lines, chalk_two_lines, drag_arrow, open_game, rub_out,
-  study, text_of,
+  answer, arrow_reading, arrow_tip, buy, chalk, chalk_lines, chalk_two_lines, drag_arrow, open_game,
+  rub_out, study, text_of,
 }
 import ./vector { Vector }
 
@@ -12,12 +12,10 @@ with test_tabs
 
 const dial = css("#dial")
 
-fn reading(tab: BrowserTab) -> Text { text_of(tab, ".reading").replace("Your arrow: ", "") }
-
 // Presses Undo, and reads the arrow.
 fn undo(tab: BrowserTab) -> Text {
   tab.click("Undo")
-  reading(tab)
+  arrow_reading(tab)
 }
 
 test "each drag is one step, however it wanders, and undoing the first leaves no arrow" {
@@ -56,7 +54,7 @@ test "a stray tap is a step, an interrupted touch isn't, and two quick taps undo
   tab.finger_down(dial, 0.0, 60.0)
   tab.cancel_touch()
   for _ in 0..2 { tab.tap("Undo") }
-  expect reading(tab) == "45 mm/s at 27°"
+  expect arrow_reading(tab) == "45 mm/s at 27°"
 }
 
 test "an undo while a thumb is on the dial takes that drag back for good" {
@@ -66,7 +64,7 @@ test "an undo while a thumb is on the dial takes that drag back for good" {
   tab.press_in("Undo", "enter")
   tab.finger_move(dial, 0.0, 60.0)
   tab.finger_up()
-  expect reading(tab) == "45 mm/s at 27°" and undo(tab) == "No arrow yet"
+  expect arrow_reading(tab) == "45 mm/s at 27°" and undo(tab) == "No arrow yet"
 }
 
 test "studying, pausing and buying don't end a run of keys, and no slot is refunded" {
@@ -124,7 +122,7 @@ fn open_with_two_lines() -> BrowserTab {
 test "aiming twice is one step, and the lines and the arrows are undone in turn" {
   tab = open_with_two_lines()
   for _ in 0..2 { tab.click("Aim at my chalk") }
-  expect reading(tab) == "49 mm/s at 52°"
+  expect arrow_reading(tab) == "49 mm/s at 52°"
   expect undo(tab) == "50 mm/s at 90°" and chalk_lines(tab) == [b_at_47, c_at_45]
   expect undo(tab) == "50 mm/s at 90°" and chalk_lines(tab) == [c_at_45]
   expect tab.is_disabled("Aim at my chalk")
@@ -214,7 +212,7 @@ test "another tab's purchase or undo is a move too, but its arrow and its other 
   tab.click("Undo")
   expect chalk_lines(other).is_empty() and other.is_disabled("Undo") and tab.is_enabled("Undo")
   buy(other, "A")
-  expect tab.is_disabled("Undo") and reading(tab) == "45 mm/s at 27°"
+  expect tab.is_disabled("Undo") and arrow_reading(tab) == "45 mm/s at 27°"
 }
 
 const chalk_c_again = Move.chalk(2, Vector { y: -30 })
@@ -227,7 +225,7 @@ test "in a tab that has fallen behind, Undo only catches up, and a reload shows 
   tab = open_game(number: 7)
   chalk(tab, "C", 20, -40)
   if ends_with_arrow { tab.press_in(dial, "right") }
-  arrow = reading(tab)
+  arrow = arrow_reading(tab)
 
   save_moves(tab, 7, moves, is_heard: false)
   expect undo(tab) == arrow and tab.is_disabled("Undo")
@@ -266,16 +264,16 @@ test "Ctrl+Z or ⌘Z undoes a run of keys and then a drag, but not while the hel
   tab = open_game(number: 7)
   drag_arrow(tab, 20, -40)
   for key in ["right", "right", "right", "up"] { tab.press(key) }
-  expect reading(tab) == "57 mm/s at 38°"
+  expect arrow_reading(tab) == "57 mm/s at 38°"
   tab.click("How it works")
   tab.press("ctrl+z")
   tab.click("Back to the window")
-  expect reading(tab) == "57 mm/s at 38°"
+  expect arrow_reading(tab) == "57 mm/s at 38°"
 
   tab.press_in("Pause", "ctrl+z")
-  expect reading(tab) == "45 mm/s at 27°"
+  expect arrow_reading(tab) == "45 mm/s at 27°"
   tab.press("meta+z")
-  expect reading(tab) == "No arrow yet"
+  expect arrow_reading(tab) == "No arrow yet"
 }
 
 test "Ctrl+Z works wherever the focus is" {
@@ -292,20 +290,20 @@ test "Ctrl+Z works wherever the focus is" {
   ] {
     tab.press_in(dial, "up")
     tab.press_in(target, "ctrl+z")
-    expect (target, reading(tab)) == (target, "No arrow yet")
+    expect (target, arrow_reading(tab)) == (target, "No arrow yet")
   }
 
   tab.press_in(dial, "up")
   tab.click(css("h1"))
   tab.press("ctrl+z")
-  expect reading(tab) == "No arrow yet"
+  expect arrow_reading(tab) == "No arrow yet"
 }
 
 test "Ctrl+Z goes on working after it has disabled the button that had the focus" {
   tab = open_with_two_lines()
   tab.click("Aim at my chalk")
   for _ in 0..5 { tab.press("ctrl+z") }
-  expect reading(tab) == "No arrow yet" and chalk_lines(tab).is_empty()
+  expect arrow_reading(tab) == "No arrow yet" and chalk_lines(tab).is_empty()
 }
 
 test "Z alone and the keys for redo do nothing, and holding Ctrl+Z is one press" {
@@ -316,7 +314,7 @@ test "Z alone and the keys for redo do nothing, and holding Ctrl+Z is one press"
 
   for key in ["ctrl", "z"] { tab.key_down(key) }
   for _ in 0..3 { tab.key_repeat("z") }
-  expect chalk_lines(tab) == [c_at_45] and reading(tab) == "50 mm/s at 90°"
+  expect chalk_lines(tab) == [c_at_45] and arrow_reading(tab) == "50 mm/s at 90°"
 }
 
 test "after the answer, Ctrl+Z changes nothing and saves nothing" {
