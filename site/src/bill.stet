@@ -47,7 +47,8 @@ fn line(round: Round, level: Level) -> Line? {
   miss = round.miss(answer)
   Line {
     window: level.title,
-    misled_by: blame.culprit(round, answer).map(place => "Slot {sheet.letter(place)}") else "None",
+    misled_by: blame.culprit(round, answer).map(blamed => "Slot {sheet.letter(blamed.place)}")
+      else "None",
     miss,
     aim: aim_points(miss),
     slots: -round.bought.size,

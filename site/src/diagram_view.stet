@@ -1,7 +1,7 @@
 // The dial again, showing what each slot allowed and what it suggested.
 import ./angle
 import ./arrow { Arrow, top_speed }
-import ./blame
+import ./blame { Culprit }
 import ./chalk { ChalkLine }
 import ./chalk_view { ChalkLines }
 import ./dial_parts { ArrowMark, ArrowOutline, DialFace, view_box }
@@ -21,7 +21,7 @@ pub view Diagram(
   places: List<Place>,
   lines: List<ChalkLine>,
   answer: Arrow,
-  culprit: Place?,
+  culprit: Culprit?,
 ) {
   live tags = places.map(place => tag_spot(puzzle, places, place))
   live landmarks = [Point.of(puzzle.motion), Point.of(answer)] + @tags
@@ -48,16 +48,17 @@ pub view Diagram(
     for place in places {
       <path class="suggestion ink-{place}" d="M 0 0 L {Point.of(puzzle.suggestion(place)).svg()}"/>
     }
-    if culprit is some(place) and places.has(place) {
-      if blame.pull(puzzle.suggestion(place), puzzle.motion, answer) > 0 {
-        <Lure
-          place={place}
-          from={Point.of(answer)}
-          to={Point.of(puzzle.suggestion(place))}
-          tag={tag_spot(puzzle, places, place)}
-        />
-      } else {
-        <Gap puzzle={puzzle} place={place} answer={answer}/>
+    if culprit is some(Culprit { place, reason }) and places.has(place) {
+      match reason {
+        :drew(_) | :drew_past => {
+          <Lure
+            place={place}
+            from={Point.of(answer)}
+            to={Point.of(puzzle.suggestion(place))}
+            tag={tag_spot(puzzle, places, place)}
+          />
+        }
+        :wrong_stripes => <Gap puzzle={puzzle} place={place} answer={answer}/>
       }
     }
     for i, place in places key place {

@@ -1,6 +1,6 @@
 // The diagram, with the list that steps through it a slot at a time.
 import ./arrow { Arrow }
-import ./blame
+import ./blame { Culprit }
 import ./diagram_view { Diagram }
 import ./narrowing
 import ./round { Round }
@@ -95,11 +95,11 @@ view StepName(place: Place?) {
   }
 }
 
-view Blame(round: Round, answer: Arrow, culprit: Place?) {
-  if culprit is some(place) {
-    <p class="blame ink-{place}">
-      <strong>"Slot {letter(place)} misled you most."</strong>
-      " {charge(round, place, answer)}"
+view Blame(round: Round, answer: Arrow, culprit: Culprit?) {
+  if culprit is some(blamed) {
+    <p class="blame ink-{blamed.place}">
+      <strong>"Slot {letter(blamed.place)} misled you most."</strong>
+      " {charge(round, blamed, answer)}"
     </p>
   } else {
     <p class="blame">
@@ -109,15 +109,15 @@ view Blame(round: Round, answer: Arrow, culprit: Place?) {
   }
 }
 
-fn charge(round: Round, place: Place, answer: Arrow) -> Text {
-  (slot, truth) = (round.puzzle.slots[place], round.puzzle.motion)
-  pull = blame.pull_of(round, place, answer)
-  if pull > 0 {
-    is_past = blame.is_past(slot.suggestion(truth), truth, answer)
-    how_far = if is_past { "past it" } else { "{pull}% of the way there" }
-    return "It suggested {wording.suggestion(slot, truth)}, and drew you {how_far}."
+fn charge(round: Round, blamed: Culprit, answer: Arrow) -> Text {
+  (slot, truth) = (round.puzzle.slots[blamed.place], round.puzzle.motion)
+  lure = "It suggested {wording.suggestion(slot, truth)}"
+  match blamed.reason {
+    :drew(percent) => "{lure}, and drew you {percent}% of the way there."
+    :drew_past => "{lure}, and drew you past it."
+    :wrong_stripes => {
+      "Its stripes cross {wording.stripe_speed(slot.stripe_speed(truth))}, "
+        + "but your arrow would move them {wording.stripe_speed(slot.stripe_speed(answer))}."
+    }
   }
-
-  "Its stripes cross {wording.stripe_speed(slot.stripe_speed(truth))}, "
-    + "but your arrow would move them {wording.stripe_speed(slot.stripe_speed(answer))}."
 }

@@ -167,7 +167,8 @@ test "of the arrows that a slot draws, just those beyond its suggestion are said
   round = Round(dealer.deal(7, each(Level.all)))
   place: Place = each(round.open_places())
   for tip in arrow.all_arrows() {
-    (words, pull) = (charge(round, place, tip), blame.pull_of(round, place, tip))
+    words = charge(round, Culprit { place, reason: blame.reason_for(round, place, tip) }, tip)
+    pull = blame.pull_of(round, place, tip)
     if pull == 0 {
       expect words.starts_with("Its stripes cross ")
     } else if is_blunt(round.puzzle.motion, round.puzzle.suggestion(place), tip) {

@@ -38,7 +38,7 @@ fn arrow_for(turn: Turn, truth: Vector) -> Vector {
 fn blamed(puzzle: Puzzle, open: [Place], tip: Vector) -> Text {
   var round = Round(puzzle)
   for place in open { round.buy(place) }
-  blame.culprit(round, arrow.toward(tip)).map(place => "Slot {letter(place)}") else "None"
+  blame.culprit(round, arrow.toward(tip)).map(found => "Slot {letter(found.place)}") else "None"
 }
 
 fn check_board_is_down(tab: BrowserTab, open: [Place]) {
