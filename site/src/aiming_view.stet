@@ -22,7 +22,7 @@ pub view Aiming(
 ) {
   live has_arrow = aim != Vector {}
   live lines = round.chalk_lines()
-  live can_rub_out = studied is some(place) and round.chalked[place] is not none
+  live can_rub_out = studied is some(place) and round.chalked_speed(place) is not none
 
   <header>
     <p class="eyebrow">{wording.window_count(level)}</p>

@@ -62,7 +62,7 @@ pub fn Draft.note(edit self, round: Round, move: Move) {
     :buy(_) | :answer(_) | :go_on => return
   }
 
-  if not round.can_chalk(place) or round.chalked[place] == speed { return }
+  if not round.can_chalk(place) or round.chalked_speed(place) == speed { return }
   @steps.push(:line(place, round.chalked_with[place]))
   @is_in_run = false
 }
@@ -116,10 +116,10 @@ pub spec fn changed_line(round: Round, move: Move) -> Place? {
   if round.is_over() { return none }
   match move {
     :chalk(place, arrow) if round.is_open(place) => {
-      is_same = round.chalked[place] == round.puzzle.slots[place].stripe_speed(arrow)
+      is_same = round.chalked_speed(place) == round.puzzle.slots[place].stripe_speed(arrow)
       if is_same { none } else { place }
     }
-    :rub_out(place) if round.chalked[place] is not none => place
+    :rub_out(place) if round.chalked_speed(place) is not none => place
     else => none
   }
 }

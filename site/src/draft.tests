@@ -103,7 +103,7 @@ type Deed =
 data Sight { aim: Arrow, lines: List<Int?> }
 
 fn sight(draft: Draft, game: Game) -> Sight {
-  Sight { aim: draft.aim(), lines: game.rounds[0].chalked }
+  Sight { aim: draft.aim(), lines: List.filled_by(9, place => game.rounds[0].chalked_speed(place)) }
 }
 
 fn play(edit draft: Draft, edit game: Game, move: Move) {

@@ -82,7 +82,7 @@ fn caption(round: Round, latest: Place?) -> Text {
 }
 
 fn chalk_remark(round: Round, place: Place) -> Text {
-  chalked = round.chalked[place] else return ""
+  chalked = round.chalked_speed(place) else return ""
   real = round.puzzle.slots[place].stripe_speed(round.puzzle.motion)
   " You chalked it {wording.stripe_speed(chalked)}. Its stripes cross {wording.stripe_speed(real)}."
 }

@@ -50,10 +50,13 @@ pub proof fn changed_line_is_right(was: Game, move: Move) {
   then = was.rounds[was.current]
   claim if played(was, move) returns made {
     every place: Place {
-      (made.rounds[was.current].chalked[place] != then.chalked[place])
+      (made.rounds[was.current].chalked_speed(place) != then.chalked_speed(place))
         == (changed_line(then, move) == place)
     }
   }
+
+  // A line's speed follows from its arrow and the puzzle, which no move changes.
+  prove if played(was, move) returns made { identical(made.rounds[was.current].puzzle, then.puzzle) }
 }
 
 // The move that the undo gives puts that line back, and changes no other, nor the arrow or the
@@ -78,15 +81,15 @@ pub proof fn a_line_is_put_back(
       or (later.can_undo()
         and are_alike(undone(later).0, before)
         and undone(later).1 is some(back)
-        and puts_back(now, back, changed, then.chalked[changed]))
+        and puts_back(now, back, changed, then.chalked_speed(changed)))
   }
 }
 
 spec fn puts_back(now: Game, move: Move, changed: Place, line: Int?) -> Bool {
   if played(now, move) returns again {
     again.total() == now.total() and every place: Place {
-      again.rounds[now.current].chalked[place]
-        == if place == changed { line } else { now.rounds[now.current].chalked[place] }
+      again.rounds[now.current].chalked_speed(place)
+        == if place == changed { line } else { now.rounds[now.current].chalked_speed(place) }
     }
   }
 }

@@ -110,7 +110,7 @@ spec fn is_allowed(game: Game, move: Move) -> Bool {
 }
 
 spec fn is_carried_out(move: Move, was: Round, now: Round) -> Bool {
-  keeps_chalk = now.chalked == was.chalked and now.used_chalk == was.used_chalk
+  keeps_chalk = now.chalked_with == was.chalked_with and now.used_chalk == was.used_chalk
   match move {
     :buy(place) => {
       now.open_places() == was.open_places() + [place] and now.answer is none and keeps_chalk
@@ -118,12 +118,12 @@ spec fn is_carried_out(move: Move, was: Round, now: Round) -> Bool {
     :answer(arrow) => now.open_places() == was.open_places() and now.answer == arrow and keeps_chalk
     :go_on => identical(now, was)
     :chalk(place, arrow) => {
-      now.chalked[place] == was.puzzle.slots[place].stripe_speed(arrow)
+      now.chalked_speed(place) == was.puzzle.slots[place].stripe_speed(arrow)
         and now.used_chalk
         and changes_one_line(was, now, place)
     }
     :rub_out(place) => {
-      now.chalked[place] is none
+      now.chalked_speed(place) is none
         and now.used_chalk == was.used_chalk
         and changes_one_line(was, now, place)
     }
@@ -131,9 +131,11 @@ spec fn is_carried_out(move: Move, was: Round, now: Round) -> Bool {
 }
 
 spec fn changes_one_line(was: Round, now: Round, place: Place) -> Bool {
-  now.open_places() == was.open_places()
-    and now.answer is none
-    and every other: Place { other == place or now.chalked[other] == was.chalked[other] }
+  keeps_others = every other: Place {
+    other == place or now.chalked_with[other] == was.chalked_with[other]
+  }
+
+  now.open_places() == was.open_places() and now.answer is none and keeps_others
 }
 
 // What an allowed move adds to the score.

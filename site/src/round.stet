@@ -10,12 +10,11 @@ pub const best_aim = 10
 // The arrow loses a point for each full step of this many millimetres a second that it's out by.
 pub const miss_per_point = 5
 
-// `chalked` has the speed of each place's line, if it has one, and `chalked_with` has the arrow
-// that gave it that speed. `used_chalk` outlasts a rubbing out.
+// `chalked_with` has the arrow that gave each place its line, if it has one. The line follows from
+// that, and Undo needs the arrow to chalk it again. `used_chalk` outlasts a rubbing out.
 pub type Round {
   pub readonly puzzle: Puzzle,
   pub readonly bought: List<Place> = [],
-  pub readonly chalked: List<Int?> = List.filled(place_count, none),
   pub readonly chalked_with: List<Arrow?> = List.filled(place_count, none),
   pub readonly used_chalk: Bool = false,
   pub readonly answer: Arrow? = none,
@@ -26,17 +25,10 @@ pub type Round {
   }
   claim every place in @bought { not @puzzle.opening.has(place) }
   // Only an open slot has a line, and no line goes unmarked on the bill.
-  claim @chalked.size == place_count
-  claim every place: Place {
-    @chalked[place] is none or (@used_chalk and (@puzzle.opening.has(place) or @bought.has(place)))
-  }
-  // Chalking a slot with the arrow that's kept for it would give it the same line again.
   claim @chalked_with.size == place_count
   claim every place: Place {
-    match @chalked_with[place] {
-      some(arrow) => @chalked[place] == @puzzle.slots[place].stripe_speed(arrow)
-      none => @chalked[place] is none
-    }
+    @chalked_with[place] is none
+      or (@used_chalk and (@puzzle.opening.has(place) or @bought.has(place)))
   }
 
 pub fn Round.new(take puzzle: Puzzle) -> Round { Round { puzzle } }
@@ -67,18 +59,26 @@ pub fn Round.buy(edit self, place: Place) {
 
 pub fn Round.can_chalk(self, place: Place) -> Bool { not @is_over() and @is_open(place) }
 
-// Keeps the whole speed that the arrow would give a slot's stripes, in place of any that it had.
+// Gives a slot the line that this arrow would, in place of any that it had.
 pub fn Round.chalk(edit self, place: Place, arrow: Arrow) {
   if not @can_chalk(place) { return }
-  @chalked[place] = @puzzle.slots[place].stripe_speed(arrow)
   @chalked_with[place] = arrow
   @used_chalk = true
 }
 
 pub fn Round.rub_out(edit self, place: Place) {
   if @is_over() { return }
-  @chalked[place] = none
   @chalked_with[place] = none
+}
+
+// A line's speed is the whole speed that its arrow would give the slot's stripes.
+pub fn Round.chalked_speed(self, place: Place) -> Int? {
+  claim match @chalked_with[place] {
+    some(arrow) => result == @puzzle.slots[place].stripe_speed(arrow)
+    none => result is none
+  }
+
+  @puzzle.slots[place].stripe_speed(try @chalked_with[place])
 }
 
 // In the order of their letters.
@@ -88,18 +88,18 @@ pub fn Round.chalk_lines(self) -> List<ChalkLine> {
   // Each chalked slot has one line, and there are no others.
   claim result.size <= place_count
   claim every line in result {
-    @chalked[line.place] == line.speed and line.across == @puzzle.slots[line.place].across
+    @chalked_speed(line.place) == line.speed and line.across == @puzzle.slots[line.place].across
   }
 
   claim every place: Place {
-    @chalked[place] is none or any line in result { line.place == place }
+    @chalked_speed(place) is none or any line in result { line.place == place }
   }
 
   claim every i in 1..result.size { result[i - 1].place < result[i].place }
 
   var lines = List<ChalkLine>()
   for place in 0..place_count {
-    speed = @chalked[place] else continue
+    speed = @chalked_speed(place) else continue
     lines.push(ChalkLine { place, across: @puzzle.slots[place].across, speed })
   }
 
@@ -174,7 +174,7 @@ pub proof fn closer_is_never_worse(near: Int, far: Int) {
 // Two rounds with the same chalk have the same lines, and so the same aim, if their open slots'
 // stripes advance the same ways. Their sheets, their slots' shapes and their shut slots may differ.
 pub proof fn chalk_gives_nothing_away(a: Round, b: Round) {
-  require a.chalked == b.chalked
+  require every place: Place { a.chalked_speed(place) == b.chalked_speed(place) }
   require every place in a.open_places() {
     a.puzzle.slots[place].across == b.puzzle.slots[place].across
   }
@@ -190,13 +190,13 @@ spec fn lines_before(round: Round, end: Int) -> [ChalkLine] {
   decreases max(end, 0)
 
   place = Place.of(end - 1) else return []
-  speed = round.chalked[place] else return lines_before(round, place)
+  speed = round.chalked_speed(place) else return lines_before(round, place)
   lines_before(round, place)
     + [ChalkLine { place, across: round.puzzle.slots[place].across, speed }]
 }
 
 proof fn lines_agree(a: Round, b: Round, end: Int) {
-  require a.chalked == b.chalked
+  require every place: Place { a.chalked_speed(place) == b.chalked_speed(place) }
   require every place in a.open_places() {
     a.puzzle.slots[place].across == b.puzzle.slots[place].across
   }

@@ -29,15 +29,19 @@ test "nothing changes once the answer is given" {
   expect round.answer == Vector { y: 10 } and round.bought.is_empty()
 }
 
+fn first_three_speeds(round: Round) -> List<Int?> {
+  List.filled_by(3, place => round.chalked_speed(place))
+}
+
 // A's stripes advance toward 30°, and B's toward 120°.
 test "chalking a slot again replaces its line, and rubbing it out leaves the others" {
   var round = Round(sample_puzzle())
   round.chalk(0, rightward)
   round.chalk(1, rightward)
-  expect round.chalked[..3] == [some(30), some(52), none]
+  expect first_three_speeds(round) == [some(30), some(52), none]
   round.chalk(0, Vector { x: -5 })
   round.rub_out(1)
-  expect round.chalked[..3] == [some(-3), none, none] and round.points() == 0
+  expect first_three_speeds(round) == [some(-3), none, none] and round.points() == 0
 }
 
 test "a shut slot can't be chalked, and a window remembers chalk that was rubbed out" {
@@ -48,9 +52,9 @@ test "a shut slot can't be chalked, and a window remembers chalk that was rubbed
 
   round.buy(3)
   round.chalk(3, rightward)
-  expect round.chalked[3] == 60
+  expect round.chalked_speed(3) == 60
   round.rub_out(3)
-  expect round.chalked[3] is none and round.used_chalk
+  expect round.chalked_speed(3) is none and round.used_chalk
 }
 
 test "chalk can't change once the answer is given" {

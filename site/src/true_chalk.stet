@@ -9,10 +9,10 @@ import ./vector { Vector, is_rounded_length }
 
 // Whoever chalks the opening slots, and any others, at their real whole speeds can aim for a 10.
 pub proof fn true_chalk_earns_ten(round: Round) {
-  require every place in round.puzzle.opening { round.chalked[place] is not none }
+  require every place in round.puzzle.opening { round.chalked_speed(place) is not none }
   require every place: Place {
-    round.chalked[place] is none
-      or round.chalked[place] == round.puzzle.slots[place].stripe_speed(round.puzzle.motion)
+    round.chalked_speed(place) is none
+      or round.chalked_speed(place) == round.puzzle.slots[place].stripe_speed(round.puzzle.motion)
   }
 
   claim best_fit(round.chalk_lines()) is some(aim) and aim_points(round.miss(aim)) == 10
