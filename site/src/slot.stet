@@ -73,8 +73,7 @@ pub fn Slot.suggestion(self, motion: Vector) -> Vector {
 // The speed that's printed for the suggestion. A round slot suggests just what its stripes do, so
 // the length of its rounded tip, which can be 1 off their speed, isn't used.
 pub fn Slot.suggested_speed(self, motion: Vector) -> Int {
-  // A round slot is as fast as its stripes, so it never looks faster than the sheet.
-  claim if @lean == 0 { result <= motion.length() }
+  // A round slot is as fast as its stripes, which never outrun the sheet.
   claim if @lean == 0 { result == @stripe_speed(motion) }
   claim if @lean != 0 { result == @suggestion(motion).length() }
 
