@@ -6,6 +6,10 @@ pub type Angle = Int where 0 <= it < 360 and it % 10 == 0
 // The length of what `unit` returns.
 pub const unit_length = 1000
 
+// Rounding the sines makes some of those vectors a little too long. The longest is (342, 940), whose
+// squared length is 1,000,564, so they're all under this.
+pub const squared_unit_limit = 1_000_600
+
 pub fn turn(angle: Angle, degrees: Int) -> Angle {
   require degrees % 10 == 0
 
@@ -15,7 +19,7 @@ pub fn turn(angle: Angle, degrees: Int) -> Angle {
 // The vector that points along an angle.
 pub fn unit(angle: Angle) -> Vector {
   claim result.x.abs() <= unit_length and result.y.abs() <= unit_length
-  claim 999 * 999 < result.x * result.x + result.y * result.y < 1_000_600
+  claim 999 * 999 < result.x * result.x + result.y * result.y < squared_unit_limit
   claim result.x.abs() + result.y.abs() <= 1415
 
   Vector { x: sine(angle), y: -sine(turn(angle, 90)) }
