@@ -6,8 +6,8 @@ pub type Angle = Int where 0 <= it < 360 and it % 10 == 0
 // The length of what `unit` returns.
 pub const unit_length = 1000
 
-// Rounding the sines makes some of those vectors a little too long. The longest is (342, 940), whose
-// squared length is 1,000,564, so they're all under this.
+// Rounding the sines makes some of those vectors a little too long. The longest is (342, 940),
+// whose squared length is 1,000,564, so they're all under this.
 pub const squared_unit_limit = 1_000_600
 
 pub fn turn(angle: Angle, degrees: Int) -> Angle {

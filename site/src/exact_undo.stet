@@ -56,7 +56,9 @@ pub proof fn changed_line_is_right(was: Game, move: Move) {
   }
 
   // A line's speed follows from its arrow and the puzzle, which no move changes.
-  prove if played(was, move) returns made { identical(made.rounds[was.current].puzzle, then.puzzle) }
+  prove if played(was, move) returns made {
+    identical(made.rounds[was.current].puzzle, then.puzzle)
+  }
 }
 
 // The move that the undo gives puts that line back, and changes no other, nor the arrow or the

@@ -57,6 +57,7 @@ pub proof fn true_chalk_earns_ten(round: Round) {
     true_line_is_near(round.puzzle.slots[line.place], motion)
   }
 
+  // Two of the opening slots have clearly different stripes, and both are chalked.
   prove any a in 0..lines.size {
     any b in 0..lines.size {
       40 <= (lines[a].across - lines[b].across).floor_mod(180) <= 140
@@ -64,6 +65,8 @@ pub proof fn true_chalk_earns_ten(round: Round) {
   }
 
   best = best_fit(lines) else return
+
+  // The motion is one of the arrows that `best_fit` chose among.
   prove squares(lines, best) <= squares(lines, motion)
   prove every a in 0..lines.size {
     every b in 0..lines.size {
