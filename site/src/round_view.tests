@@ -1,6 +1,8 @@
 // In game 1, the first sheet slides at (32, -57), and the second at (-37, 51).
 import test_tabs { css, wait }
-import ./page_helpers { answer, arrow_reading, arrow_tip, buy, drag_arrow, open_game, text_of }
+import ./page_helpers {
+  answer, arrow_reading, arrow_tip, buy, drag_arrow, open_game, set_arrow, study, text_of,
+}
 
 with test_tabs
 
@@ -43,6 +45,24 @@ test "the verdict's words change just where the aim does" {
   tab = open_game(number: 7)
   answer(tab, right, -36)
   expect text_of(tab, "h2") == verdict and text_of(tab, ".score") == "Score {score}"
+}
+
+test "README.md's example plays as it's written" {
+  tab = open_game(number: 7)
+  expect text_of(tab, ".slot.open") == "B | C | F"
+  for (letter, x, y, speed) in [("C", 20, -40, 45), ("B", 50, 0, 47)] {
+    study(tab, letter)
+    set_arrow(tab, x, y)
+    expect text_of(tab, ".studying") == "Slot {letter} at {speed} mm/s"
+    tab.click("Chalk it")
+  }
+
+  tab.click("Aim at my chalk")
+  expect arrow_reading(tab) == "49 mm/s at 52°"
+  tab.click("Lift the board")
+  expect text_of(tab, ".score, h2, .legend .truth")
+    == "Score 9 | A close shave. 9 mm/s out. | The sheet: 48 mm/s at 42°"
+  expect text_of(tab, ".blame strong") == "Slot B misled you most."
 }
 
 test "the next window starts afresh, with its board down" {
